@@ -1,0 +1,55 @@
+// What a plan file records: the ship's voyage, its hatch covers and what's in each short slot.
+// The limits are those of the file's layout, in legacy/bayfile.h.
+
+// Short slots have odd bay numbers, counted from the bow.
+pub type Bay = Int where 1 <= it <= 99 and it % 2 == 1
+
+// Row 00 is on the center line. Even rows count outward to the left, and odd rows to the right.
+pub type Row = Int where 0 <= it <= 99
+
+// Tiers count upward in twos, from 02 in the hold and from 82 on deck.
+pub type Tier = Int where 2 <= it <= 98 and it % 2 == 0
+
+pub data Address { bay: Bay, row: Row, tier: Tier }
+
+// A slot holds a whole short container, or the fore or aft half of a long one.
+pub type Part = short | fore | aft
+
+pub type ContainerNumber = Text where is_container_number(it)
+pub type PortName = Text where 1 <= it.size <= 8 and it.bytes.all(b => b is 'A'..='Z' | '0'..='9')
+pub type ShipName = Text where is_ship_name(it)
+
+// `call` is the position in the voyage of the port where the container is due.
+pub data Cargo { number: ContainerNumber, part: Part, call: Size }
+
+pub data Cover { first_bay: Bay, last_bay: Bay, left_row: Row, right_row: Row }
+  where first_bay <= last_bay and across(left_row) <= across(right_row)
+
+pub const max_ports = 255
+pub const max_covers = 255
+
+pub type Voyage = List<PortName> where 1 <= it.size <= max_ports and has_no_repeats(it)
+pub type Covers = List<Cover> where it.size <= max_covers
+
+// A slot that isn't in `slots` is empty.
+pub data Plan { ship: ShipName, voyage: Voyage, covers: Covers, slots: Map<Address, Cargo> }
+  where every _, cargo in slots { cargo.call < voyage.size }
+
+// A row's position when the rows are counted from left to right.
+pub fn across(row: Row) -> Int {
+  if row % 2 == 0 { 49 - row / 2 } else { 50 + row / 2 }
+}
+
+fn is_container_number(text: Str) -> Bool {
+  text.size == 11
+    and text.bytes[..4].all(b => b is 'A'..='Z')
+    and text.bytes[4..].all(b => b.is_digit())
+}
+
+fn is_ship_name(text: Str) -> Bool {
+  1 <= text.size <= 24 and text.bytes.all(b => b is ' '..='~') and text == text.trim()
+}
+
+fn has_no_repeats(names: [PortName]) -> Bool {
+  every i, name in names { not names[..i].has(name) }
+}
