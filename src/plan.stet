@@ -12,6 +12,12 @@ pub type Tier = Int where 2 <= it <= 98 and it % 2 == 0
 
 pub data Address { bay: Bay, row: Row, tier: Tier }
 
+Address is Ordered
+
+pub fn Address.at(bay: Int, row: Int, tier: Int) -> Address? {
+  Address { bay: try Bay.of(bay), row: try Row.of(row), tier: try Tier.of(tier) }
+}
+
 // A slot holds a whole short container, or the fore or aft half of a long one.
 pub type Part = short | fore | aft
 
@@ -24,6 +30,15 @@ pub data Cargo { number: ContainerNumber, part: Part, call: Size }
 
 pub data Cover { first_bay: Bay, last_bay: Bay, left_row: Row, right_row: Row }
   where first_bay <= last_bay and across(left_row) <= across(right_row)
+
+pub fn Cover.spanning(first: Int, last: Int, left: Int, right: Int) -> Cover? {
+  first_bay = try Bay.of(first)
+  last_bay = try Bay.of(last)
+  left_row = try Row.of(left)
+  right_row = try Row.of(right)
+  if first_bay > last_bay or across(left_row) > across(right_row) { return none }
+  Cover { first_bay, last_bay, left_row, right_row }
+}
 
 pub const max_ports = 255
 pub const max_covers = 255
