@@ -14,6 +14,10 @@ pub data Address { bay: Bay, row: Row, tier: Tier }
 
 Address is Ordered
 
+pub Address is Shown {
+  fn text(self) -> Text { "{@bay.zero_pad(2)}{@row.zero_pad(2)}{@tier.zero_pad(2)}" }
+}
+
 pub fn Address.at(bay: Int, row: Int, tier: Int) -> Address? {
   Address { bay: try Bay.of(bay), row: try Row.of(row), tier: try Tier.of(tier) }
 }
@@ -49,6 +53,11 @@ pub type Covers = List<Cover> where it.size <= max_covers
 // A slot that isn't in `slots` is empty.
 pub data Plan { ship: ShipName, voyage: Voyage, covers: Covers, slots: Map<Address, Cargo> }
   where every _, cargo in slots { cargo.call < voyage.size }
+
+// Returns the cargo of a slot as a listing shows it.
+pub fn Plan.describe(self, cargo: Cargo) -> Text {
+  "{cargo.number} {cargo.part.name} {@voyage[cargo.call]}"
+}
 
 // A row's position when the rows are counted from left to right.
 pub fn across(row: Row) -> Int {

@@ -1,0 +1,103 @@
+// A plan as text, with a line for each filled slot. `parse` reads what `show` writes.
+import ./plan { Address, Cargo, ContainerNumber, Cover, Part, Plan, PortName, ShipName, Voyage }
+
+pub table Mistake | message: Str {
+  bad_ship        | "expected `ship` and a name of up to 24 ASCII characters"
+  bad_voyage      | "expected `voyage` and 1 to 255 different ports, of up to 8 capitals or digits"
+  bad_cover       | "expected `cover FIRST-LAST LEFT-RIGHT`, with odd bays, as in `cover 01-03 04-03`"
+  many_covers     | "a plan file holds at most 255 covers"
+  bad_line        | "expected a cover, or a slot such as `010082 MSKU1234565 short NLRTM`"
+  bad_address     | "expected a slot's address as BBRRTT, with an odd bay and an even tier from 02"
+  bad_number      | "expected a container's number, with four capitals and seven digits"
+  bad_part        | "expected `short`, `fore` or `aft`"
+  unknown_port    | "that port isn't on the voyage"
+  slot_is_filled  | "an earlier line filled that slot"
+}
+
+pub data BadLine { number: Int, mistake: Mistake }
+
+data Line { number: Int, text: Str }
+
+fn Line.error(self, mistake: Mistake) -> BadLine { BadLine { number: @number, mistake } }
+
+pub fn parse(text: Str) -> Plan {
+  all_lines = text.trim_prefix("\u{feff}").lines()
+  var lines = List<Line>()
+  for index, line in all_lines {
+    if line.is_blank() or line.trim().starts_with("#") { continue }
+    lines.push(Line { number: index + 1, text: line.trim() })
+  }
+
+  end = Line { number: all_lines.size + 1, text: "" }
+  ship = parse_ship(lines.get(0) else end)
+  voyage = parse_voyage(lines.get(1) else end)
+  var covers = List<Cover>(), slots = Map<Address, Cargo>()
+  for line in lines[2..] {
+    words = line.text.words().list()
+    if words.first() == "cover" {
+      if covers.size == plan.max_covers { fail line.error(:many_covers) }
+      covers.push(parse_cover(words) else fail line.error(:bad_cover))
+    } else {
+      (address, cargo) = parse_slot(words, voyage) catch mistake { fail line.error(mistake) }
+      if slots.has(address) { fail line.error(:slot_is_filled) }
+      slots[address] = cargo
+    }
+  }
+
+  Plan { ship, voyage, covers, slots }
+}
+
+fn parse_ship(line: Line) -> ShipName {
+  if line.text.words().first() != "ship" { fail line.error(:bad_ship) }
+  ShipName.of(line.text.trim_prefix("ship").trim()) else fail line.error(:bad_ship)
+}
+
+fn parse_voyage(line: Line) -> Voyage {
+  words = line.text.words().list()
+  if words.first() != "voyage" { fail line.error(:bad_voyage) }
+  var names = List<PortName>()
+  for word in words[1..] {
+    names.push(PortName.of(word) else fail line.error(:bad_voyage))
+  }
+
+  Voyage.of(names) else fail line.error(:bad_voyage)
+}
+
+fn parse_cover(words: [Str]) -> Cover? {
+  [_, bays, rows] = words else return none
+  (first, last) = try parse_range(bays)
+  (left, right) = try parse_range(rows)
+  Cover.spanning(first, last, left, right)
+}
+
+fn parse_range(word: Str) -> (Int, Int)? {
+  (from, to) = word.cut('-')
+  (try from.parse_digits(10), try (try to).parse_digits(10))
+}
+
+fn parse_slot(words: [Str], voyage: Voyage) -> (Address, Cargo) {
+  [address_word, number_word, part_word, port_word] = words else fail Mistake.bad_line
+  address = parse_address(address_word) else fail Mistake.bad_address
+  number = ContainerNumber.of(number_word) else fail Mistake.bad_number
+  part = Part.from_name(part_word) else fail Mistake.bad_part
+  call = voyage.find_where(name => name == port_word) else fail Mistake.unknown_port
+  (address, Cargo { number, part, call })
+}
+
+fn parse_address(word: Str) -> Address? {
+  if word.size != 6 { return none }
+  digits = try word.parse_digits(10)
+  Address.at(digits / 10_000, digits / 100 % 100, digits % 100)
+}
+
+pub fn show(loaded: Plan) -> Text {
+  var text = "ship {loaded.ship}\nvoyage {loaded.voyage.join(" ")}\n"
+  for cover in loaded.covers { text.add("{show_cover(cover)}\n") }
+  for address, cargo in loaded.slots { text.add("{address} {loaded.describe(cargo)}\n") }
+  text
+}
+
+pub fn show_cover(cover: Cover) -> Text {
+  bays = "{cover.first_bay.zero_pad(2)}-{cover.last_bay.zero_pad(2)}"
+  "cover {bays} {cover.left_row.zero_pad(2)}-{cover.right_row.zero_pad(2)}"
+}

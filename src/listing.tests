@@ -1,0 +1,65 @@
+import ./samples { AnyPlan, small_plan }
+
+const sample = """
+  # Comments, blank lines and extra spaces are skipped.
+  ship Petrel
+  voyage NLRTM  DEHAM
+
+  030002 MSKU1234565 aft   DEHAM
+  cover 01-03 02-01
+    010082 AZAZ0000009 short NLRTM
+  010002 MSKU1234565 fore  DEHAM
+  """
+
+test "a listing is read" { expect parse(sample) == small_plan() }
+
+test "a listing that was saved on Windows is read" {
+  expect parse("\u{feff}" + sample.replace("\n", "\r\n")) == small_plan()
+}
+
+test "what's shown reads back the same" (any_plan: AnyPlan) {
+  expect parse(show(any_plan.plan())) == any_plan.plan()
+}
+
+fn mistake_in(line: Str) -> Mistake? {
+  _ = parse("{sample}\n{line}") catch e {
+    expect e.number == 9
+    return e.mistake
+  }
+
+  none
+}
+
+test mistake_in {
+  "999998 ZZZZ9999999 fore NLRTM"  => none
+  "010084 MSKU1234565 short"       => :bad_line
+  "ship Again"                     => :bad_line
+  "020084 MSKU1234565 short NLRTM" => :bad_address
+  "010083 MSKU1234565 short NLRTM" => :bad_address
+  "010000 MSKU1234565 short NLRTM" => :bad_address
+  "+10084 MSKU1234565 short NLRTM" => :bad_address
+  "10084 MSKU1234565 short NLRTM"  => :bad_address
+  "010084 MSKU123456 short NLRTM"  => :bad_number
+  "010084 msku1234565 short NLRTM" => :bad_number
+  "010084 MSKU1234565 long NLRTM"  => :bad_part
+  "010084 MSKU1234565 short GBFXT" => :unknown_port
+  "010082 MSKU1234565 short NLRTM" => :slot_is_filled
+  "cover 03-01 02-01"              => :bad_cover
+  "cover 01-03 01-02"              => :bad_cover
+  "cover 01-03 02-100"             => :bad_cover
+  "cover 01-03"                    => :bad_cover
+}
+
+test "a listing begins with its ship and its voyage" {
+  expect parse("") fails BadLine { number: 1, mistake: :bad_ship }
+  expect parse("shipment") fails BadLine { number: 1, mistake: :bad_ship }
+  expect parse("ship {"x".repeat(25)}") fails BadLine { number: 1, mistake: :bad_ship }
+  expect parse("ship A\n") fails BadLine { number: 2, mistake: :bad_voyage }
+  expect parse("ship A\nvoyage") fails BadLine { number: 2, mistake: :bad_voyage }
+  expect parse("ship A\nvoyage B C B") fails BadLine { number: 2, mistake: :bad_voyage }
+}
+
+test "the 256th cover is refused" {
+  text = "ship A\nvoyage B\n" + "cover 01-01 00-00\n".repeat(256)
+  expect parse(text) fails BadLine { number: 258, mistake: :many_covers }
+}
