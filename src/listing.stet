@@ -92,12 +92,17 @@ fn parse_address(word: Str) -> Address? {
 
 pub fn show(loaded: Plan) -> Text {
   var text = "ship {loaded.ship}\nvoyage {loaded.voyage.join(" ")}\n"
-  for cover in loaded.covers { text.add("{show_cover(cover)}\n") }
+  for cover in loaded.covers {
+    bays = range(cover.first_bay, cover.last_bay)
+    text.add("cover {bays} {range(cover.left_row, cover.right_row)}\n")
+  }
+
   for address, cargo in loaded.slots { text.add("{address} {loaded.describe(cargo)}\n") }
   text
 }
 
-pub fn show_cover(cover: Cover) -> Text {
-  bays = "{cover.first_bay.zero_pad(2)}-{cover.last_bay.zero_pad(2)}"
-  "cover {bays} {cover.left_row.zero_pad(2)}-{cover.right_row.zero_pad(2)}"
+pub fn cover_extent(cover: Cover) -> Text {
+  "bays {range(cover.first_bay, cover.last_bay)} rows {range(cover.left_row, cover.right_row)}"
 }
+
+fn range(from: Int, to: Int) -> Text { "{from.zero_pad(2)}-{to.zero_pad(2)}" }

@@ -1,7 +1,7 @@
 // These tests run the real main on a simulated machine, with the real C module.
 import server/scenarios { CommandResult, check_all_or_nothing, check_concurrent }
 import server/scenarios { read_file_bytes, run_command, write_file }
-import ./samples { small_file }
+import ./samples { small_file, small_plan }
 
 const petrel: [u8] = embed "../samples/petrel.txt"
 
@@ -54,6 +54,47 @@ test "a file that's missing or isn't a plan is refused" with scenarios {
     expect run_command("slots none.bay") == refusal("none.bay: no such file or folder")
     expect run_command("slots small.txt") == refusal("small.txt: it isn't a plan file")
     expect run_command("").exit_code == 2
+  })
+}
+
+test "compare says that the readers agree, or that both refuse" with scenarios {
+  with_tool(() => {
+    expect run_command("compare small.bay")
+      == CommandResult { stdout: "The readers agree on 3 filled slots.\n" }
+    expect run_command("compare small.txt")
+      == refusal("small.txt: both readers refuse it: it isn't a plan file")
+  })
+}
+
+test "compare shows the slots in which two files differ" with scenarios {
+  with_tool(() => {
+    write_file("new.txt", small_listing + "010084 MSKU7654321 short NLRTM\n")
+    expect run_command("pack new.txt --out new.bay") == CommandResult {}
+    expect run_command("compare small.bay --against new.bay") == CommandResult {
+      exit_code: 4,
+      stdout: "slot 010084: the C reader has nothing, and the new reader has MSKU7654321 short NLRTM\n",
+    }
+
+    expect run_command("compare small.bay --against new.txt")
+      == refusal("new.txt: it isn't a plan file")
+    expect run_command("compare new.txt --against small.bay") == refusal("new.txt: not a plan file")
+  })
+}
+
+// The real readers never disagree, so these tests set the C reader's answer.
+test "compare notices a C reader that finds something else" with scenarios {
+  with_tool(() => {
+    Legacy.read.answer_next(Plan { ..small_plan(), ship: "Tern" })
+    expect run_command("compare small.bay") == CommandResult {
+      exit_code: 4,
+      stdout: "ship: the C reader has Tern, and the new reader has Petrel\n",
+    }
+
+    Legacy.read.answer_next(small_plan())
+    expect run_command("compare small.txt") == CommandResult {
+      exit_code: 4,
+      stdout: "Only the new reader refuses the file: it isn't a plan file\n",
+    }
   })
 }
 

@@ -26,6 +26,9 @@ mv out listing.txt
 expect_exit 0 pack listing.txt --out again.bay
 cmp petrel.bay again.bay
 
+expect_exit 0 compare petrel.bay
+expect_text out 'agree on 14 filled slots'
+
 head -c 100 petrel.bay > cut.bay
 expect_exit 2 slots cut.bay
 expect_text err 'cut short'
