@@ -56,6 +56,8 @@ pub data Plan { ship: ShipName, voyage: Voyage, covers: Covers, slots: Map<Addre
 
 // Returns the cargo of a slot as a listing shows it.
 pub fn Plan.describe(self, cargo: Cargo) -> Text {
+  require cargo.call < @voyage.size
+
   "{cargo.number} {cargo.part.name} {@voyage[cargo.call]}"
 }
 

@@ -1,5 +1,6 @@
 // Plans that the tests of several modules share.
 import codec
+import ./listing
 import ./plan { Address, Cargo, Cover, Plan }
 
 pub fn at(bay: plan.Bay, row: plan.Row, tier: plan.Tier) -> Address { Address { bay, row, tier } }
@@ -58,4 +59,26 @@ pub fn AnyPlan.plan(self) -> Plan {
   var voyage = List<plan.PortName>()
   for call in 0..port_count { voyage.push("PORTS{call}") }
   Plan { ship: "~ A name of 24 letters !", voyage, covers: @covers, slots }
+}
+
+// A plan for the ports A, B and C. Each line is as in a listing, but a slot's has a small number in
+// place of a container's, and "long" stands for both halves, as in "010082 7 long B".
+pub fn sketch(lines: [Str]) -> Plan {
+  var text = "ship Sketch\nvoyage A B C\n"
+  for line in lines {
+    [slot, serial, part, port_name] = line.words().list() else {
+      text.add("{line}\n")
+      continue
+    }
+
+    number = "TEST{serial.pad_start(7, '0')}"
+    if part == "long" {
+      aft = (slot.to_int() else panic("a slot is a number")) + 20_000
+      text.add("{slot} {number} fore {port_name}\n{aft.zero_pad(6)} {number} aft {port_name}\n")
+    } else {
+      text.add("{slot} {number} {part} {port_name}\n")
+    }
+  }
+
+  listing.parse(text) catch e { panic("line {e.number} of the sketch is wrong") }
 }
