@@ -36,11 +36,11 @@ spec fn toward_stern(slot: Address) -> Address {
   if slot.bay < 99 { Address { ..slot, bay: slot.bay + 2 } } else { slot }
 }
 
-spec fn is_joined_fore(slots: Map<Address, Cargo>, slot: Address) -> Bool {
+pub spec fn is_joined_fore(slots: Map<Address, Cargo>, slot: Address) -> Bool {
   are_halves(slots, slot, toward_stern(slot))
 }
 
-spec fn is_joined_aft(slots: Map<Address, Cargo>, slot: Address) -> Bool {
+pub spec fn is_joined_aft(slots: Map<Address, Cargo>, slot: Address) -> Bool {
   are_halves(slots, toward_bow(slot), slot)
 }
 

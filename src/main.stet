@@ -5,6 +5,7 @@ import ./comparison
 import ./legacy { Legacy }
 import ./listing
 import ./plan { Plan }
+import ./problems
 import ./reader
 
 // Reads ship loading plans, and finds the boxes that block each port's cargo.
@@ -29,6 +30,7 @@ Compare is cli.Cli { against as "--against OTHER" }
 
 table Outcome | exit_code: u8 {
   sound       | 0
+  flawed      | 1
   bad_input   | 2
   lost_output | 3
   different   | 4
@@ -57,6 +59,14 @@ fn read_with_stet(bytes: [u8]) -> Reading {
   :accepted(reader.read(bytes) catch damage { return :refused("{damage}") })
 }
 
+// Every command calls this before it prints, so that a reader who stops early still gets the
+// report.
+fn report_problems(file: cli.File, loaded: Plan) -> Outcome {
+  found = problems.find(loaded)
+  for problem in found { io.print_error("bayplan: {file}: {problem}") }
+  if found.is_empty() { :sound } else { :flawed }
+}
+
 fn print(text: Str) {
   io.write_stdout(text) catch e {
     fail Failure { outcome: :lost_output, message: "the output is incomplete: {e.unquoted()}" }
@@ -70,6 +80,7 @@ fn pack(source: cli.File, out: cli.File) -> Outcome {
     fail bad_input("{source}: line {e.number}: {e.mistake.message}")
   }
 
+  outcome = report_problems(source, loaded)
   packed = Legacy.pack(loaded) catch _ { panic("every Plan fits the C module's layout") }
   {
     if io.is_same_file(source.path(), out.path()) { fail bad_input("--out is the listing itself") }
@@ -78,55 +89,69 @@ fn pack(source: cli.File, out: cli.File) -> Outcome {
     fail Failure { outcome: :lost_output, message: e.unquoted() }
   }
 
-  :sound
+  outcome
 }
 
 fn print_slots(file: cli.File) -> Outcome {
-  print(listing.show(read_plan(file)))
-  :sound
+  loaded = read_plan(file)
+  outcome = report_problems(file, loaded)
+  print(listing.show(loaded))
+  outcome
 }
 
-// Compares the two readers on one file, or two files if `other` is given.
-fn compare(file: cli.File, other: cli.File?) -> Outcome {
+fn compare_readers(file: cli.File) -> Outcome {
   bytes = read_file(file)
-  by_c = read_with_c(bytes)
-  by_stet = if other is some(named) {
-    read_with_stet(read_file(named))
-  } else {
-    read_with_stet(bytes)
-  }
-
-  match (by_c, by_stet) {
-    (:accepted(first), :accepted(second)) => print_differences(first, second)
-    (:refused(why), _) if other is not none => fail bad_input("{file}: {why}")
-    (_, :refused(why)) if other is some(named) => fail bad_input("{named}: {why}")
+  match (read_with_c(bytes), read_with_stet(bytes)) {
+    (:accepted(first), :accepted(second)) => {
+      outcome = report_problems(file, second)
+      if print_differences(first, second) { :different } else { outcome }
+    }
+    (:refused(why), :accepted(loaded)) => print_lone_refusal(file, loaded, "C", why)
+    (:accepted(loaded), :refused(why)) => print_lone_refusal(file, loaded, "new", why)
     (:refused(_), :refused(why)) => fail bad_input("{file}: both readers refuse it: {why}")
-    (:refused(why), :accepted(_)) => print_lone_refusal("C", why)
-    (:accepted(_), :refused(why)) => print_lone_refusal("new", why)
   }
 }
 
-fn print_differences(first: Plan, second: Plan) -> Outcome {
+fn compare_files(file: cli.File, other: cli.File) -> Outcome {
+  bytes = read_file(file)
+  first = Legacy.read(bytes) catch e { fail bad_input("{file}: {e.message}") }
+  second = read_plan(other)
+  outcomes = [report_problems(file, first), report_problems(other, second)]
+  if print_differences(first, second) { return :different }
+  if outcomes.has(:flawed) { :flawed } else { :sound }
+}
+
+// Returns true if there were any.
+fn print_differences(first: Plan, second: Plan) -> Bool {
   lines = comparison.differences(first, second)
   if lines.is_empty() {
     print("The readers agree on {first.slots.size.with_noun("filled slot", "filled slots")}.\n")
-    return :sound
+    return false
   }
 
   print(lines.join("\n") + "\n")
-  :different
+  true
 }
 
-fn print_lone_refusal(reader_name: Str, why: Str) -> Outcome {
+fn print_lone_refusal(file: cli.File, loaded: Plan, reader_name: Str, why: Str) -> Outcome {
+  _ = report_problems(file, loaded)
   print("Only the {reader_name} reader refuses the file: {why}\n")
   :different
 }
 
 fn run(command: Command) -> Outcome {
+  // No command prints or saves anything until it has reported a plan's problems.
+  claim before io.write_stdout(_) { report_problems returned _ }
+  claim before io.save(_, _) { report_problems returned _ }
+
   match command {
     :pack(source, options) => pack(source, options.out)
     :slots(file) => print_slots(file)
-    :compare(file, options) => compare(file, options.against)
+    :compare(file, options) => if options.against is some(other) {
+      compare_files(file, other)
+    } else {
+      compare_readers(file)
+    }
   }
 }
 

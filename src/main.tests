@@ -98,6 +98,35 @@ test "compare notices a C reader that finds something else" with scenarios {
   })
 }
 
+fn flaws_in(file: Str) -> Text {
+  """
+    bayplan: {file}: slot 010086 MSKU7654321: unsupported: the slot below is empty
+    bayplan: {file}: slot 050002 MSKU1111111: unmatched half: its aft half isn't in the next slot
+
+    """
+}
+
+test "every command reports a plan's problems, and still does its job" with scenarios {
+  with_tool(() => {
+    write_file(
+      "bad.txt",
+      small_listing + "010086 MSKU7654321 short NLRTM\n050002 MSKU1111111 fore DEHAM",
+    )
+    expect run_command("pack bad.txt --out bad.bay")
+      == CommandResult { exit_code: 1, stderr: flaws_in("bad.txt") }
+    for (command, exit_code) in [
+      ("slots bad.bay", 1),
+      ("compare bad.bay", 1),
+      ("compare bad.bay --against small.bay", 4),
+      ("compare small.bay --against bad.bay", 4),
+    ] {
+      ran = run_command(command)
+      expect ran.exit_code == exit_code and ran.stderr == flaws_in("bad.bay")
+      expect not ran.stdout.is_empty()
+    }
+  })
+}
+
 test "whatever fails, pack leaves the old plan or the new one" with scenarios {
   with_tool(() => check_all_or_nothing("pack petrel.txt --out small.bay", reads: [
     "slots small.bay",

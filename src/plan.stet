@@ -10,6 +10,9 @@ pub type Row = Int where 0 <= it <= 99
 // Tiers count upward in twos, from 02 in the hold and from 82 on deck.
 pub type Tier = Int where 2 <= it <= 98 and it % 2 == 0
 
+pub const first_hold_tier = 2
+pub const first_deck_tier = 82
+
 pub data Address { bay: Bay, row: Row, tier: Tier }
 
 Address is Ordered
@@ -42,6 +45,11 @@ pub fn Cover.spanning(first: Int, last: Int, left: Int, right: Int) -> Cover? {
   right_row = try Row.of(right)
   if first_bay > last_bay or across(left_row) > across(right_row) { return none }
   Cover { first_bay, last_bay, left_row, right_row }
+}
+
+// Whether the cover lies across this bay and row.
+pub fn Cover.spans(self, bay: Bay, row: Row) -> Bool {
+  @first_bay <= bay <= @last_bay and across(@left_row) <= across(row) <= across(@right_row)
 }
 
 pub const max_ports = 255

@@ -1,0 +1,59 @@
+import ./samples { sketch }
+
+fn found(lines: [Str]) -> List<Text> {
+  find(sketch(lines)).map(problem => "{problem.address} {problem.fault.name}")
+}
+
+test "sound stowage has no problems" {
+  expect found([]).is_empty()
+  expect found([
+    "cover 01-03 00-00",
+    "010002 1 short A",
+    "030002 2 short B",
+    "010004 3 long C",
+    "010006 4 long A",
+    "010082 5 long A",
+    "050082 6 short A",
+    "070002 7 short A",
+  ]).is_empty()
+}
+
+test "each unmatched half is reported" {
+  expect found(["010082 1 fore A", "030082 2 aft A"])
+    == ["010082 no_aft_half", "030082 no_fore_half"]
+  expect found(["010002 1 aft A", "990002 2 fore A"])
+    == ["010002 no_fore_half", "990002 no_aft_half"]
+}
+
+test "halves that name different ports are reported once" {
+  expect found(["010082 1 fore A", "030082 1 aft B"]) == ["010082 ports_differ"]
+}
+
+test "a box over an empty slot is reported" {
+  expect found(["010004 1 short A"]) == ["010004 gap_below"]
+  expect found(["010082 1 short A", "010086 2 short A"]) == ["010086 gap_below"]
+  expect found(["010182 1 short A", "010084 2 short A"]) == ["010084 gap_below"]
+}
+
+test "a long box needs support under both ends" {
+  expect found(["010082 1 short A", "010084 2 long A"]) == ["030084 gap_below"]
+  expect found(["030082 1 short A", "010084 2 long A"]) == ["010084 gap_below"]
+}
+
+test "nothing stands on the middle of a long box" {
+  expect found(["010082 1 long A", "010084 2 short A", "030084 3 short A"])
+    == ["010084 no_corner_below", "030084 no_corner_below"]
+  expect found(["010082 1 long A", "050082 2 long A", "030084 3 long A"])
+    == ["030084 no_corner_below", "050084 no_corner_below"]
+}
+
+test "a deck box over a loaded hold needs a cover" {
+  expect found(["cover 01-01 02-00", "010102 1 short A", "010182 2 short A"])
+    == ["010182 no_cover_below"]
+  expect found(["cover 01-01 02-01", "010102 1 short A", "010182 2 short A"]).is_empty()
+}
+
+test "one slot can have several problems" {
+  expect found(["010002 1 long A", "050004 1 fore A"])
+    == ["050004 no_aft_half", "050004 gap_below", "050004 repeated_number"]
+}
