@@ -1,12 +1,29 @@
 // Rebuilds whole containers from slots, by joining the halves of the long ones.
-import ./plan { Address, Bay, Cargo, ContainerNumber }
+import ./plan { Address, Bay, Cargo, ContainerNumber, Voyage }
 
 // A lone half is one whose other half isn't in the slot where it should be.
-pub type Shape = short | long | lone_fore | lone_aft
+pub table Shape | label: Str {
+  short         | "short"
+  long          | "long"
+  lone_fore     | "unmatched fore half"
+  lone_aft      | "unmatched aft half"
+}
 
 // A long container's `address` is the slot of its fore half. `call` is as in Cargo.
 pub data Container { address: Address, shape: Shape, number: ContainerNumber, call: Size }
   where shape != :long or address.bay <= 97
+
+// The bay of the last slot that the plan records it in.
+pub fn Container.last_bay(self) -> Bay {
+  if @shape == :long { @address.bay + 2 } else { @address.bay }
+}
+
+// As planners do, this names a long container by the even bay between its two slots.
+pub fn Container.describe(self, voyage: Voyage) -> Text {
+  bay = (@address.bay + @last_bay()) / 2
+  place = "{bay.zero_pad(2)}{@address.row.zero_pad(2)}{@address.tier.zero_pad(2)}"
+  "{place} {@number} {@shape.label} for {voyage[@call]}"
+}
 
 // Whether the plan records this container in that slot.
 pub spec fn fills(container: Container, slot: Address) -> Bool {

@@ -105,4 +105,4 @@ pub fn cover_extent(cover: Cover) -> Text {
   "bays {range(cover.first_bay, cover.last_bay)} rows {range(cover.left_row, cover.right_row)}"
 }
 
-fn range(from: Int, to: Int) -> Text { "{from.zero_pad(2)}-{to.zero_pad(2)}" }
+pub fn range(from: Int, to: Int) -> Text { "{from.zero_pad(2)}-{to.zero_pad(2)}" }

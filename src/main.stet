@@ -7,14 +7,16 @@ import ./listing
 import ./plan { Plan }
 import ./problems
 import ./reader
+import ./stacks
 
 // Reads ship loading plans, and finds the boxes that block each port's cargo.
 data Options { command: Command }
 
 type Command =
-  | pack(listing: cli.File, Pack)     // pack a text listing into a plan file, with the C module
-  | slots(plan: cli.File)             // print a plan's slots as a text listing
+  | pack(listing: cli.File, Pack)  // pack a text listing into a plan file, with the C module
+  | slots(plan: cli.File)  // print a plan's slots as a text listing
   | compare(plan: cli.File, Compare)  // compare what the C reader and the new one find in each slot
+  | stacks(plan: cli.File)  // print the hatch covers, and the whole containers in each stack
 
 data Pack {
   out: cli.File,  // the plan file to write
@@ -92,10 +94,10 @@ fn pack(source: cli.File, out: cli.File) -> Outcome {
   outcome
 }
 
-fn print_slots(file: cli.File) -> Outcome {
+fn print_plan(file: cli.File, show: fn(Plan) -> Text) -> Outcome {
   loaded = read_plan(file)
   outcome = report_problems(file, loaded)
-  print(listing.show(loaded))
+  print(show(loaded))
   outcome
 }
 
@@ -146,7 +148,8 @@ fn run(command: Command) -> Outcome {
 
   match command {
     :pack(source, options) => pack(source, options.out)
-    :slots(file) => print_slots(file)
+    :slots(file) => print_plan(file, listing.show)
+    :stacks(file) => print_plan(file, stacks.show)
     :compare(file, options) => if options.against is some(other) {
       compare_files(file, other)
     } else {

@@ -98,6 +98,24 @@ test "compare notices a C reader that finds something else" with scenarios {
   })
 }
 
+test "stacks shows whole containers and their covers" with scenarios {
+  with_tool(() => {
+    expect run_command("stacks small.bay") == CommandResult {
+      stdout: """
+        Petrel: 2 boxes in 3 slots and 2 stacks
+        Cover 1, bays 01-03 rows 02-01: 1 box on it, 1 under it
+
+        Deck stack, bay 01 row 00, on cover 1
+          010082 AZAZ0000009 short for NLRTM
+
+        Hold stack, bays 01-03 row 00, under cover 1
+          020002 MSKU1234565 long for DEHAM
+
+        """,
+    }
+  })
+}
+
 fn flaws_in(file: Str) -> Text {
   """
     bayplan: {file}: slot 010086 MSKU7654321: unsupported: the slot below is empty
@@ -116,6 +134,7 @@ test "every command reports a plan's problems, and still does its job" with scen
       == CommandResult { exit_code: 1, stderr: flaws_in("bad.txt") }
     for (command, exit_code) in [
       ("slots bad.bay", 1),
+      ("stacks bad.bay", 1),
       ("compare bad.bay", 1),
       ("compare bad.bay --against small.bay", 4),
       ("compare small.bay --against bad.bay", 4),

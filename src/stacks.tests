@@ -1,0 +1,46 @@
+import ./samples { sketch }
+
+// Each stack's heading, with the addresses of its boxes.
+fn grouped(lines: [Str]) -> List<Text> {
+  loaded = sketch(lines)
+  group(containers.join(loaded.slots)).map(stack => {
+    "{stack.heading(loaded.covers)}: {stack.boxes.map(box => "{box.address}").join(" ")}"
+  })
+}
+
+test "short boxes in neighboring bays are separate stacks, until a long one ties them" {
+  expect grouped(["010002 1 short A", "030002 2 short A"]) == [
+    "Hold stack, bay 01 row 00, under no cover: 010002",
+    "Hold stack, bay 03 row 00, under no cover: 030002",
+  ]
+  expect grouped(["010002 1 short A", "030002 2 short A", "010004 3 long A"])
+    == ["Hold stack, bays 01-03 row 00, under no cover: 010004 010002 030002"]
+}
+
+test "stacks go from bow to stern, deck before hold, and left to right" {
+  expect grouped(["050082 1 long A", "010002 2 long A", "010182 3 long A", "010282 4 long A"]) == [
+    "Deck stack, bays 01-03 row 02, on no cover: 010282",
+    "Deck stack, bays 01-03 row 01, on no cover: 010182",
+    "Hold stack, bays 01-03 row 00, under no cover: 010002",
+    "Deck stack, bays 05-07 row 00, on no cover: 050082",
+  ]
+}
+
+test "a stack can stand on two covers" {
+  expect grouped([
+    "cover 01-03 02-01",
+    "cover 05-07 02-01",
+    "cover 09-11 02-01",
+    "cover 01-07 03-05",
+    "030082 1 long A",
+  ]) == ["Deck stack, bays 03-05 row 00, on covers 1, 2: 030082"]
+}
+
+test "an unmatched half is shown in its own slot, and marked" {
+  expect show(sketch(["030082 1 aft B"]))
+    .ends_with("  030082 TEST0000001 unmatched aft half for B\n")
+}
+
+test "an empty ship has no stacks" {
+  expect show(sketch([])) == "Sketch: 0 boxes in 0 slots and 0 stacks\n"
+}
