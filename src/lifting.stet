@@ -1,0 +1,144 @@
+// Works out what has to be lifted at a port.
+import ./ship { Area, Piece, Ship, blocks }
+
+// Returns the lifts for the port at position `call` of the voyage, in order, as indexes into the
+// ship's pieces.
+pub fn lifts_at(vessel: Ship, call: Int) -> List<Size> {
+  // Only what's on board is lifted, and nothing is lifted twice.
+  claim every lift in result {
+    lift < vessel.pieces.size and vessel.pieces[lift].is_aboard(call)
+  }
+
+  claim every step in 0..result.size {
+    every earlier in 0..step { result[earlier] != result[step] }
+  }
+
+  // Whatever is on board and blocks a lift has been lifted before it.
+  claim every step, lift in result {
+    every index, piece in vessel.pieces {
+      if piece.is_aboard(call) and blocks(piece, vessel.pieces[lift]) { result[..step].has(index) }
+    }
+  }
+
+  // All of the port's cargo is reached, and anything else is lifted only if it blocks another lift.
+  claim every index, piece in vessel.pieces {
+    if piece.is_due(call) { result.has(index) }
+  }
+
+  claim every lift in result {
+    vessel.pieces[lift].is_due(call)
+      or any other in result { blocks(vessel.pieces[lift], vessel.pieces[other]) }
+  }
+
+  indexes_of_true(must_move(vessel, call))
+}
+
+fn indexes_of_true(flags: [Bool]) -> List<Size> {
+  claim every index in result { index < flags.size and flags[index] }
+  claim every index, flag in flags {
+    if flag { result.has(index) }
+  }
+
+  claim every later in 0..result.size {
+    every earlier in 0..later { result[earlier] < result[later] }
+  }
+
+  var indexes = List<Size>()
+  for index, flag in flags {
+    invariant every found in indexes { found < index and flags[found] }
+    invariant every later in 0..indexes.size {
+      every earlier in 0..later { indexes[earlier] < indexes[later] }
+    }
+
+    if flag { indexes.push(index) }
+  }
+
+  indexes
+}
+
+// Goes through the pieces from the bottom up, so that each is decided after all that it blocks.
+fn must_move(vessel: Ship, call: Int) -> List<Bool> {
+  claim result.size == vessel.pieces.size
+  claim every index in 0..result.size {
+    result[index] == is_needed(vessel.pieces, result, index, call)
+  }
+
+  var moves = List.filled(vessel.pieces.size, false), clearance = Clearance {}
+  for index, piece in reverse vessel.pieces {
+    invariant moves.size == vessel.pieces.size
+    invariant every i in 0..index { not moves[i] }
+    invariant every i in index..moves.size { moves[i] == is_needed(vessel.pieces, moves, i, call) }
+    invariant every other: Piece {
+      intrudes(clearance, other) == blocks_a_move(other, vessel.pieces, moves)
+    }
+
+    if piece.is_due(call) or (piece.is_aboard(call) and clearance.is_blocked_by(piece)) {
+      moves[index] = true
+      clearance.keep_clear_above(piece)
+    }
+  }
+
+  moves
+}
+
+spec fn is_needed(pieces: [Piece], moves: [Bool], index: Int, call: Int) -> Bool {
+  piece = pieces.get(index) else return false
+  piece.is_due(call) or (piece.is_aboard(call) and blocks_a_move(piece, pieces, moves))
+}
+
+spec fn blocks_a_move(piece: Piece, pieces: [Piece], moves: [Bool]) -> Bool {
+  any index, other in pieces { moves.get(index) == true and blocks(piece, other) }
+}
+
+// For each bay and column, the height above which everything has to be cleared. No piece is as high
+// as 100, so that asks for nothing.
+type Clearance { heights: [[u8; 100]; 100] = [[100; 100]; 100] }
+
+spec fn intrudes(clearance: Clearance, piece: Piece) -> Bool {
+  area = piece.area()
+  any bay in area.first_bay..=area.last_bay {
+    any column in area.left..=area.right { clearance.heights[bay][column] < piece.height() }
+  }
+}
+
+fn Clearance.is_blocked_by(self, piece: Piece) -> Bool {
+  claim result == intrudes(self, piece)
+
+  area = piece.area()
+  for bay in area.first_bay..=area.last_bay {
+    for column in area.left..=area.right {
+      if @heights[bay][column] < piece.height() { return true }
+    }
+  }
+
+  false
+}
+
+fn Clearance.keep_clear_above(edit self, piece: Piece) {
+  claim every other: Piece {
+    intrudes(self, other) == (intrudes(old self, other) or blocks(other, piece))
+  } by {
+    // Where two areas overlap, they share this corner.
+    spec bay = max(other.area().first_bay, piece.area().first_bay)
+    spec column = max(other.area().left, piece.area().left)
+    prove if blocks(other, piece) { @heights[bay][column] < other.height() }
+  }
+
+  @lower(piece.area(), u8(piece.height()))
+}
+
+fn Clearance.lower(edit self, area: Area, height: u8) {
+  claim every bay in 0..100 {
+    every column in 0..100 {
+      before = (old self).heights[bay][column]
+      is_inside = area.first_bay <= bay <= area.last_bay and area.left <= column <= area.right
+      @heights[bay][column] == if is_inside { min(before, height) } else { before }
+    }
+  }
+
+  for bay in area.first_bay..area.last_bay + 1 {
+    for column in area.left..area.right + 1 {
+      @heights[bay][column] = min(@heights[bay][column], height)
+    }
+  }
+}
