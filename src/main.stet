@@ -2,12 +2,15 @@
 import cli
 import io
 import ./comparison
+import ./containers
 import ./legacy { Legacy }
 import ./listing
 import ./plan { Plan }
 import ./problems
 import ./reader
+import ./ship { Ship }
 import ./stacks
+import ./work_list
 
 // Reads ship loading plans, and finds the boxes that block each port's cargo.
 data Options { command: Command }
@@ -17,6 +20,7 @@ type Command =
   | slots(plan: cli.File)  // print a plan's slots as a text listing
   | compare(plan: cli.File, Compare)  // compare what the C reader and the new one find in each slot
   | stacks(plan: cli.File)  // print the hatch covers, and the whole containers in each stack
+  | lifts(plan: cli.File, Lifts)  // list what has to be lifted at each port, in order
 
 data Pack {
   out: cli.File,  // the plan file to write
@@ -26,9 +30,14 @@ data Compare {
   against: cli.File?,  // give the new reader this plan file instead
 }
 
+data Lifts {
+  port_name: Text?,  // list only this port
+}
+
 Options is cli.Cli { command as "COMMAND" }
 Pack is cli.Cli { out as "--out PLAN" }
 Compare is cli.Cli { against as "--against OTHER" }
+Lifts is cli.Cli { port_name as "--port NAME" }
 
 table Outcome | exit_code: u8 {
   sound       | 0
@@ -101,6 +110,26 @@ fn print_plan(file: cli.File, show: fn(Plan) -> Text) -> Outcome {
   outcome
 }
 
+fn print_lifts(file: cli.File, only_port: Text?) -> Outcome {
+  loaded = read_plan(file)
+  outcome = report_problems(file, loaded)
+  vessel = Ship(containers.join(loaded.slots), loaded.covers)
+  if only_port is some(wanted) {
+    call = loaded.voyage.find_where(name => name == wanted) else fail bad_input(
+      "{file}: {wanted} isn't on the voyage, which is {loaded.voyage.join(" ")}"
+    )
+    print(work_list.show(vessel, loaded.voyage, call))
+    return outcome
+  }
+
+  for call in 0..loaded.voyage.size {
+    if call > 0 { print("\n") }
+    print(work_list.show(vessel, loaded.voyage, call))
+  }
+
+  outcome
+}
+
 fn compare_readers(file: cli.File) -> Outcome {
   bytes = read_file(file)
   match (read_with_c(bytes), read_with_stet(bytes)) {
@@ -150,6 +179,7 @@ fn run(command: Command) -> Outcome {
     :pack(source, options) => pack(source, options.out)
     :slots(file) => print_plan(file, listing.show)
     :stacks(file) => print_plan(file, stacks.show)
+    :lifts(file, options) => print_lifts(file, options.port_name)
     :compare(file, options) => if options.against is some(other) {
       compare_files(file, other)
     } else {

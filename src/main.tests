@@ -116,6 +116,51 @@ test "stacks shows whole containers and their covers" with scenarios {
   })
 }
 
+const petrel_lifts = """
+  NLRTM: 2 boxes to discharge, 2 to lift aside, 1 cover to open
+    1. discharge  020284 CMAU3000020 long for NLRTM
+    2. lift aside 020282 CMAU3000014 long for DKAAR
+    3. open       cover 1, bays 01-03 rows 02-00
+    4. lift aside 020004 HLXU2000017 long for DEHAM
+    5. discharge  010002 MSKU1000016 short for NLRTM
+
+  DEHAM: 3 boxes to discharge, 2 to lift aside, 2 covers to open
+    1. lift aside 020282 CMAU3000014 long for DKAAR
+    2. discharge  010182 TGHU4000027 short for DEHAM
+    3. open       cover 1, bays 01-03 rows 02-00
+    4. discharge  020004 HLXU2000017 long for DEHAM
+    5. lift aside 060182 OOLU5000021 long for DKAAR
+    6. open       cover 3, bays 05-07 rows 02-01
+    7. discharge  050002 OOLU5000016 short for DEHAM
+
+  DKAAR: 4 boxes to discharge, 0 to lift aside, 2 covers to open
+    1. discharge  020282 CMAU3000014 long for DKAAR
+    2. open       cover 1, bays 01-03 rows 02-00
+    3. open       cover 2, bays 01-03 rows 01-03
+    4. discharge  030002 MSKU1000021 short for DKAAR
+    5. discharge  020102 TGHU4000011 long for DKAAR
+    6. discharge  060182 OOLU5000021 long for DKAAR
+
+  """
+
+test "lifts lists every port of the voyage, or one" with scenarios {
+  with_tool(() => {
+    expect run_command("pack petrel.txt --out petrel.bay") == CommandResult {}
+    expect run_command("lifts petrel.bay") == CommandResult { stdout: petrel_lifts }
+    expect run_command("lifts small.bay --port DEHAM") == CommandResult {
+      stdout: """
+        DEHAM: 1 box to discharge, 0 to lift aside, 1 cover to open
+          1. open       cover 1, bays 01-03 rows 02-01
+          2. discharge  020002 MSKU1234565 long for DEHAM
+
+        """,
+    }
+
+    expect run_command("lifts small.bay --port GBFXT")
+      == refusal("small.bay: GBFXT isn't on the voyage, which is NLRTM DEHAM")
+  })
+}
+
 fn flaws_in(file: Str) -> Text {
   """
     bayplan: {file}: slot 010086 MSKU7654321: unsupported: the slot below is empty
@@ -135,6 +180,8 @@ test "every command reports a plan's problems, and still does its job" with scen
     for (command, exit_code) in [
       ("slots bad.bay", 1),
       ("stacks bad.bay", 1),
+      ("lifts bad.bay", 1),
+      ("lifts bad.bay --port NLRTM", 1),
       ("compare bad.bay", 1),
       ("compare bad.bay --against small.bay", 4),
       ("compare small.bay --against bad.bay", 4),

@@ -29,6 +29,17 @@ cmp petrel.bay again.bay
 expect_exit 0 compare petrel.bay
 expect_text out 'agree on 14 filled slots'
 
+expect_exit 0 stacks petrel.bay
+expect_text out '9 boxes in 14 slots'
+expect_exit 0 lifts petrel.bay
+expect_text out 'DEHAM: 3 boxes to discharge, 2 to lift aside, 2 covers to open'
+
+# Problems are reported even if nobody reads the lists.
+grep -v '^030004' listing.txt > flawed.txt
+expect_exit 1 pack flawed.txt --out flawed.bay
+"$PROGRAM" lifts flawed.bay 2> err | true
+expect_text err 'unmatched half'
+
 head -c 100 petrel.bay > cut.bay
 expect_exit 2 slots cut.bay
 expect_text err 'cut short'
