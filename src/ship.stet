@@ -1,7 +1,7 @@
 // Everything that a crane can lift off a ship, and what blocks what. A hatch cover is treated as a
 // wide, flat box between the hold's top tier and the deck's lowest, so one rule covers both.
-import ./containers { Container }
-import ./plan { Bay, Cover, across, first_deck_tier }
+import ./containers { Container, fills }
+import ./plan { Address, Bay, Cover, Row, across, first_deck_tier }
 
 pub type Piece = box(Container) | cover(number: Int, Cover)
 
@@ -112,4 +112,35 @@ fn rank(piece: Piece, starts: [Int]) -> Int {
   area = piece.area()
   section = starts.count(bay => bay <= area.first_bay)
   (section * 100 - piece.height()) * 100 + area.left
+}
+
+// The lists are proved safe in terms of `blocks`. These say, in terms of the plan's own slots, that
+// `blocks` leaves out nothing that would make a lift dangerous.
+
+pub proof fn a_box_blocks_those_under_it(
+  upper: Container,
+  top: Address,
+  lower: Container,
+  bottom: Address,
+) {
+  require fills(upper, top), fills(lower, bottom)
+  require top.bay == bottom.bay, top.row == bottom.row, top.tier > bottom.tier
+  claim blocks(:box(upper), :box(lower))
+}
+
+pub proof fn a_cover_parts_deck_from_hold(
+  number: Int,
+  cover: Cover,
+  box: Container,
+  slot: Address,
+) {
+  require fills(box, slot), cover.first_bay <= slot.bay <= cover.last_bay
+  require not is_left_of(slot.row, cover.left_row), not is_left_of(cover.right_row, slot.row)
+  claim if slot.tier <= 80 { blocks(:cover(number, cover), :box(box)) }
+  claim if slot.tier >= 82 { blocks(:box(box), :cover(number, cover)) }
+}
+
+// From left to right, the rows are 98, 96 … 02, 00, 01, 03 … 99.
+spec fn is_left_of(a: Row, b: Row) -> Bool {
+  if a % 2 == 0 { b % 2 == 1 or b < a } else { b % 2 == 1 and b > a }
 }
