@@ -81,7 +81,7 @@ pub fn show(loaded: Plan) -> Text {
     above = boxes.count(box => is_on_deck(box) and box_meets(box, cover))
     below = boxes.count(box => not is_on_deck(box) and box_meets(box, cover))
     text.add("Cover {index + 1}, {listing.cover_extent(cover)}: ")
-    text.add("{above.with_noun("box", "boxes")} on it, {below} under it\n")
+    text.add("{above.with_noun("box", "boxes")} on it, {below.with_commas()} under it\n")
   }
 
   for stack in stacks {

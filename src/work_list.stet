@@ -28,7 +28,7 @@ pub fn show(vessel: Ship, voyage: Voyage, call: Size) -> Text {
   lifts = lifting.lifts_at(vessel, call)
   actions = lifts.map(lift => action(vessel.pieces[lift], call))
   due = actions.count(each => each == :discharge).with_noun("box", "boxes")
-  aside = actions.count(each => each == :lift_aside)
+  aside = actions.count(each => each == :lift_aside).with_commas()
   covers = actions.count(each => each == :open).with_noun("cover", "covers")
   var text = "{voyage[call]}: {due} to discharge, {aside} to lift aside, {covers} to open\n"
   width = "{lifts.size}".size + 2

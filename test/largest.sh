@@ -1,0 +1,42 @@
+#!/bin/sh
+# Runs each command on the largest plan that a file can hold: every slot filled, with 255 ports and
+# 255 covers. Each port has cargo all over the ship, so only three ports' lists are made.
+set -eu
+
+# Long boxes lie on short ones in the hold, and fill the deck.
+awk 'BEGIN {
+  printf "ship Largest\nvoyage"
+  for (port = 0; port < 255; port++) printf " P%d", port
+  print ""
+  for (cover = 0; cover < 255; cover++) {
+    bay = 1 + 4 * (cover % 25)
+    printf "cover %02d-%02d 98-99\n", bay, bay + 2
+  }
+  for (bay = 1; bay < 100; bay += 4) for (row = 0; row < 100; row++) for (tier = 2; tier < 100; tier += 2) {
+    is_long = tier > 40
+    for (half = 0; half < 2; half++) {
+      if (!is_long || half == 0) box++
+      part = !is_long ? "short" : half ? "aft" : "fore"
+      printf "%02d%02d%02d BIGU%07d %s P%d\n", bay + 2 * half, row, tier, box, part, box * 7 % 255
+    }
+  }
+}' > largest.txt
+
+"$PROGRAM" pack largest.txt --out largest.bay
+"$PROGRAM" slots largest.bay > listing.txt
+test "$(sort listing.txt | cksum)" = "$(sort largest.txt | cksum)"
+test "$("$PROGRAM" compare largest.bay)" = 'The readers agree on 245,000 filled slots.'
+"$PROGRAM" stacks largest.bay > stacks.txt
+test "$(head -n 1 stacks.txt)" = 'Largest: 172,500 boxes in 245,000 slots and 5,000 stacks'
+
+for port in P0 P127 P254; do
+  "$PROGRAM" lifts largest.bay --port $port > lifts.txt
+  test "$(grep -c '\. discharge ' lifts.txt)" = "$(grep -cE " (short|fore) $port\$" largest.txt)"
+done
+
+# With every aft half taken out, each fore half is reported.
+grep -v ' aft ' largest.txt > halves.txt
+code=0
+"$PROGRAM" pack halves.txt --out halves.bay 2> problems.txt || code=$?
+test $code = 1
+test "$(grep -c 'unmatched half' problems.txt)" = 72500
