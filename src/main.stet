@@ -70,8 +70,7 @@ fn read_with_stet(bytes: [u8]) -> Reading {
   :accepted(reader.read(bytes) catch damage { return :refused("{damage}") })
 }
 
-// Every command calls this before it prints, so that a reader who stops early still gets the
-// report.
+// Every command calls this before it prints, since a pipe that's closed early ends the program.
 fn report_problems(file: cli.File, loaded: Plan) -> Outcome {
   found = problems.find(loaded)
   for problem in found { io.print_error("bayplan: {file}: {problem}") }
@@ -146,10 +145,11 @@ fn compare_readers(file: cli.File) -> Outcome {
 fn compare_files(file: cli.File, other: cli.File) -> Outcome {
   bytes = read_file(file)
   first = Legacy.read(bytes) catch e { fail bad_input("{file}: {e.message}") }
+  first_outcome = report_problems(file, first)
   second = read_plan(other)
-  outcomes = [report_problems(file, first), report_problems(other, second)]
+  second_outcome = report_problems(other, second)
   if print_differences(first, second) { return :different }
-  if outcomes.has(:flawed) { :flawed } else { :sound }
+  if first_outcome == :sound { second_outcome } else { first_outcome }
 }
 
 // Returns true if there were any.

@@ -61,6 +61,7 @@ test "compare says that the readers agree, or that both refuse" with scenarios {
   with_tool(() => {
     expect run_command("compare small.bay")
       == CommandResult { stdout: "The readers agree on 3 filled slots.\n" }
+    expect run_command("compare small.bay --against small.bay") == run_command("compare small.bay")
     expect run_command("compare small.txt")
       == refusal("small.txt: both readers refuse it: it isn't a plan file")
   })
@@ -190,6 +191,11 @@ test "every command reports a plan's problems, and still does its job" with scen
       expect ran.exit_code == exit_code and ran.stderr == flaws_in("bad.bay")
       expect not ran.stdout.is_empty()
     }
+
+    twice = run_command("compare bad.bay --against bad.bay")
+    expect twice.exit_code == 1 and twice.stderr == flaws_in("bad.bay").repeat(2)
+    expect run_command("compare bad.bay --against none.bay").stderr
+      == flaws_in("bad.bay") + "bayplan: none.bay: no such file or folder\n"
   })
 }
 
