@@ -56,6 +56,7 @@ test "a listing begins with its ship and its voyage" {
   expect parse("ship {"x".repeat(25)}") fails BadLine { number: 1, mistake: :bad_ship }
   expect parse("ship A\n") fails BadLine { number: 2, mistake: :bad_voyage }
   expect parse("ship A\nvoyage") fails BadLine { number: 2, mistake: :bad_voyage }
+  expect parse("ship A\nvoyage b") fails BadLine { number: 2, mistake: :bad_voyage }
   expect parse("ship A\nvoyage B C B") fails BadLine { number: 2, mistake: :bad_voyage }
 }
 

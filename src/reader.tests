@@ -61,3 +61,15 @@ test "both readers refuse a port that's named twice" {
   expect read(file) fails Damage.bad_voyage
   expect_readers_agree(file)
 }
+
+test "both readers refuse a blank name" {
+  (start, size) = each((11, 6), (35, 5))
+  file = changed(List.filled_by(size, offset => (start + offset, u8(' '))))
+  if start == 11 {
+    expect read(file) fails Damage.bad_ship
+  } else {
+    expect read(file) fails Damage.bad_voyage
+  }
+
+  expect_readers_agree(file)
+}
