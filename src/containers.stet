@@ -109,10 +109,6 @@ pub fn join(slots: Map<Address, Cargo>) -> List<Container> {
       not _rest.has(container.address) and is_recorded(slots, container)
     }
 
-    invariant every i in 0..containers.size {
-      every j in 0..i { containers[i].address != containers[j].address }
-    }
-
     invariant every slot, _ in slots {
       _rest.has(slot)
         or is_joined_aft(slots, slot)

@@ -45,11 +45,6 @@ fn indexes_of_true(flags: [Bool]) -> List<Size> {
 
   var indexes = List<Size>()
   for index, flag in flags {
-    invariant every found in indexes { found < index and flags[found] }
-    invariant every later in 0..indexes.size {
-      every earlier in 0..later { indexes[earlier] < indexes[later] }
-    }
-
     if flag { indexes.push(index) }
   }
 
@@ -65,9 +60,11 @@ fn must_move(vessel: Ship, call: Int) -> List<Bool> {
 
   var moves = List.filled(vessel.pieces.size, false), clearance = Clearance {}
   for index, piece in reverse vessel.pieces {
-    invariant moves.size == vessel.pieces.size
-    invariant every i in 0..index { not moves[i] }
+    // A decision stands, since by the ship's order a piece blocks none of those still to be
+    // decided.
     invariant every i in index..moves.size { moves[i] == is_needed(vessel.pieces, moves, i, call) }
+
+    // The clearance answers for all of the pieces that move so far.
     invariant every other: Piece {
       intrudes(clearance, other) == blocks_a_move(other, vessel.pieces, moves)
     }

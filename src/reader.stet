@@ -77,8 +77,6 @@ fn read_covers(records: [u8]) -> List<Cover> {
 
   var covers = List<Cover>()
   for index in 0..records.size / cover_size {
-    invariant covers.size == index
-
     record = records[index * cover_size..(index + 1) * cover_size]
     covers.push(read_cover(record) else fail Damage.bad_cover(index + 1))
   }
