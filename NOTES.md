@@ -19,3 +19,24 @@
 3. A port's list reaches all of its cargo, and moves nothing that isn't in the way.
 4. Unmatched halves and unsupported boxes are always reported.
 5. The new reader finds in every slot what the C reader finds, and refuses the files that it refuses.
+
+## Other rules
+- Halves match if a fore half and an aft half have the same number, row and tier, and the aft one is
+  in the next bay. Any two neighboring bays will do, so bays 03 and 05 make bay 04.
+- Matching halves that name different ports are one box, due at the earlier port, and are reported.
+- An unmatched half is one lift, and is marked in the lists. It blocks, and is blocked, as if its
+  other half were there, but the missing half supports nothing.
+- A box is unsupported if a slot just under it is empty, if one end stands on the middle of a long
+  box, or if it's on tier 82 over a loaded hold with no cover. Each such slot is reported, and a box
+  that stands properly on an unsupported one isn't.
+- With no cover over it, a hold is open. A deck stack with neither cover nor cargo below it stands on
+  the deck.
+- A number that two boxes share is reported. A number's check digit isn't checked.
+- A box blocks everything below it in its bays and row, even across a gap.
+- Covers are numbered from 1 in the file's order, and are all shut when the ship arrives. If two
+  overlap, both are opened for a box that's under both.
+- A list goes from bow to stern, a section at a time, and from the top down in each section. Bays are
+  in one section if a cover or a long box ties them together. Putting boxes back isn't listed.
+- A stack is the boxes of one row, on deck or in the hold, in a bay or in bays that long boxes tie.
+- A voyage names each port once, so a second call needs its own name, such as NLRTM2.
+- A damaged file is refused whole. `pack` replaces its output file, unless that's the listing itself.
