@@ -49,7 +49,7 @@ spec fn toward_bow(slot: Address) -> Address {
   if slot.bay > 1 { Address { ..slot, bay: slot.bay - 2 } } else { slot }
 }
 
-spec fn toward_stern(slot: Address) -> Address {
+pub spec fn toward_stern(slot: Address) -> Address {
   if slot.bay < 99 { Address { ..slot, bay: slot.bay + 2 } } else { slot }
 }
 

@@ -47,8 +47,21 @@ pub fn Cover.spanning(first: Int, last: Int, left: Int, right: Int) -> Cover? {
   Cover { first_bay, last_bay, left_row, right_row }
 }
 
-// Whether the cover lies across this bay and row.
+// From left to right, the rows are 98, 96 … 02, 00, 01, 03 … 99. Claims use this and not `across`,
+// so that they don't share its arithmetic.
+pub spec fn is_left_of(a: Row, b: Row) -> Bool {
+  if a % 2 == 0 { b % 2 == 1 or b < a } else { b % 2 == 1 and b > a }
+}
+
+pub spec fn lies_across(cover: Cover, bay: Int, row: Row) -> Bool {
+  cover.first_bay <= bay <= cover.last_bay
+    and not is_left_of(row, cover.left_row)
+    and not is_left_of(cover.right_row, row)
+}
+
 pub fn Cover.spans(self, bay: Bay, row: Row) -> Bool {
+  claim result == lies_across(self, bay, row)
+
   @first_bay <= bay <= @last_bay and across(@left_row) <= across(row) <= across(@right_row)
 }
 

@@ -1,6 +1,7 @@
 // Finds what's wrong with the stowage that a plan records.
-import ./containers { is_joined_aft, is_joined_fore }
-import ./plan { Address, Cargo, ContainerNumber, Plan, first_deck_tier, first_hold_tier }
+import ./containers { is_joined_aft, is_joined_fore, toward_stern }
+import ./plan { Address, Cargo, ContainerNumber, Part, Plan }
+import ./plan { first_deck_tier, first_hold_tier, lies_across }
 
 pub table Fault   | message: Str {
   no_aft_half     | "unmatched half: its aft half isn't in the next slot"
@@ -22,29 +23,91 @@ spec fn is_reported(problems: [Problem], slot: Address, fault: Fault) -> Bool {
   any problem in problems { problem.address == slot and problem.fault == fault }
 }
 
+type End = bow | stern
+
+// Whether a box has corner posts at that end of a slot that it fills.
+spec fn has_posts(part: Part, end: End) -> Bool {
+  part == :short or (part == :fore and end == :bow) or (part == :aft and end == :stern)
+}
+
+spec fn is_over_gap(loaded: Plan, slot: Address) -> Bool {
+  slot.tier != 2
+    and slot.tier != 82
+    and not loaded.slots.has(Address { ..slot, tier: slot.tier - 2 })
+}
+
+spec fn has_posts_over_none(loaded: Plan, slot: Address, part: Part) -> Bool {
+  slot.tier != 2
+    and slot.tier != 82
+    and loaded.slots.get(Address { ..slot, tier: slot.tier - 2 }) is some(below)
+    and ((has_posts(part, :bow) and not has_posts(below.part, :bow))
+      or (has_posts(part, :stern) and not has_posts(below.part, :stern)))
+}
+
+spec fn is_over_open_hold(loaded: Plan, slot: Address) -> Bool {
+  slot.tier == 82
+    and (every cover in loaded.covers { not lies_across(cover, slot.bay, slot.row) })
+    and any other, _ in loaded.slots {
+      other.bay == slot.bay and other.row == slot.row and other.tier < 82
+    }
+}
+
+spec fn names_two_ports(loaded: Plan, fore: Address, cargo: Cargo) -> Bool {
+  is_joined_fore(loaded.slots, fore)
+    and loaded.slots.get(toward_stern(fore)) is some(aft)
+    and aft.call != cargo.call
+}
+
+// A repeated number is a fault of two boxes together, and not of one slot.
+spec fn has_fault(loaded: Plan, slot: Address, cargo: Cargo, fault: Fault) -> Bool {
+  opaque
+  match fault {
+    :no_aft_half => cargo.part == :fore and not is_joined_fore(loaded.slots, slot)
+    :no_fore_half => cargo.part == :aft and not is_joined_aft(loaded.slots, slot)
+    :ports_differ => names_two_ports(loaded, slot, cargo)
+    :gap_below => is_over_gap(loaded, slot)
+    :no_corner_below => has_posts_over_none(loaded, slot, cargo.part)
+    :no_cover_below => is_over_open_hold(loaded, slot)
+    :repeated_number => false
+  }
+}
+
+spec fn is_true_of(loaded: Plan, problem: Problem) -> Bool {
+  cargo = loaded.slots.get(problem.address) else return false
+  cargo.number == problem.number
+    and (problem.fault == :repeated_number
+      or has_fault(loaded, problem.address, cargo, problem.fault))
+}
+
 pub fn find(loaded: Plan) -> List<Problem> {
-  // A half is reported just when it isn't joined to another.
+  // Every fault of every slot is reported.
   claim every slot, cargo in loaded.slots {
-    is_reported(result, slot, :no_aft_half)
-      == (cargo.part == :fore and not is_joined_fore(loaded.slots, slot))
+    every fault: Fault {
+      if has_fault(loaded, slot, cargo, fault) { is_reported(result, slot, fault) }
+    }
   }
 
-  claim every slot, cargo in loaded.slots {
-    is_reported(result, slot, :no_fore_half)
-      == (cargo.part == :aft and not is_joined_aft(loaded.slots, slot))
-  }
-
-  // A box, or one end of a box, is reported just when it's over an empty slot.
-  claim every slot, _ in loaded.slots {
-    is_reported(result, slot, :gap_below)
-      == (slot.tier != 2
-        and slot.tier != 82
-        and not loaded.slots.has(Address { ..slot, tier: slot.tier - 2 }))
-  }
+  // No report is false, or names the wrong box.
+  claim every problem in result { is_true_of(loaded, problem) }
 
   var problems = List<Problem>(), numbers = Set<Text>()
   for address, cargo in loaded.slots {
+    invariant every problem in problems { is_true_of(loaded, problem) }
+    invariant every slot, held in loaded.slots {
+      every fault: Fault {
+        if not _rest.has(slot) and has_fault(loaded, slot, held, fault) {
+          is_reported(problems, slot, fault)
+        }
+      }
+    }
+
     partner = containers.other_half(loaded.slots, address, cargo)
+    prove every fault: Fault {
+      has_fault(loaded, address, cargo, fault)
+        == (pairing_fault(cargo, partner) == fault
+          or support_fault(loaded, address, cargo) == fault)
+    }
+
     if pairing_fault(cargo, partner) is some(fault) {
       problems.push(Problem { address, number: cargo.number, fault })
     }
@@ -72,6 +135,10 @@ fn pairing_fault(cargo: Cargo, partner: read Cargo?) -> Fault? {
 }
 
 fn support_fault(loaded: Plan, address: Address, cargo: Cargo) -> Fault? {
+  claim (result == :gap_below) == is_over_gap(loaded, address)
+  claim (result == :no_corner_below) == has_posts_over_none(loaded, address, cargo.part)
+  claim (result == :no_cover_below) == is_over_open_hold(loaded, address)
+
   if address.tier == first_hold_tier { return none }
   if address.tier == first_deck_tier {
     return if is_open_hold(loaded, address) { :no_cover_below } else { none }
@@ -92,4 +159,22 @@ fn is_open_hold(loaded: Plan, address: Address) -> Bool {
   }
 
   false
+}
+
+// The harm that the reports guard against is a box that hangs in the air. In a plan with no
+// problems, there's a box at every tier from each filled slot down to the hold's floor or the deck.
+pub proof fn nothing_floats_unreported(loaded: Plan, top: Address, lower: Address) {
+  require loaded.slots.has(top), lower.bay == top.bay, lower.row == top.row
+  require lower.tier <= top.tier, top.tier <= 80 or lower.tier >= 82
+  claim if find(loaded) returns found and found.is_empty() { loaded.slots.has(lower) }
+  decreases top.tier
+
+  if lower.tier < top.tier {
+    below = Address { ..top, tier: top.tier - 2 }
+    if loaded.slots.get(top) is some(cargo) {
+      prove has_fault(loaded, top, cargo, :gap_below) == not loaded.slots.has(below)
+    }
+
+    if loaded.slots.has(below) { nothing_floats_unreported(loaded, below, lower) }
+  }
 }

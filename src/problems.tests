@@ -53,6 +53,27 @@ test "a deck box over a loaded hold needs a cover" {
   expect found(["cover 01-01 02-01", "010102 1 short A", "010182 2 short A"]).is_empty()
 }
 
+test "corners are checked at every tier, in the hold as on deck" {
+  tier = 2 * each(2..50)
+  if tier == 82 { return }
+  (lower, upper) = ("0100{(tier - 2).zero_pad(2)}", "0100{tier.zero_pad(2)}")
+  expect found(["{lower} 1 long A", "{upper} 2 short A"]).has("{upper} no_corner_below")
+}
+
+test "cargo at any tier makes a hold loaded" {
+  tier = 2 * each(1..=40)
+  expect found(["0100{tier.zero_pad(2)} 1 short A", "010082 2 short A"])
+    .has("010082 no_cover_below")
+}
+
+test "each end of a long deck box needs a cover, which reaches only as far as its own bays" {
+  boxes: List<Str> = ["030002 1 long A", "030082 2 long A"]
+  expect found(boxes) == ["030082 no_cover_below", "050082 no_cover_below"]
+  expect found(boxes + ["cover 01-03 00-00"]) == ["050082 no_cover_below"]
+  expect found(boxes + ["cover 05-07 00-00"]) == ["030082 no_cover_below"]
+  expect found(boxes + ["cover 01-03 00-00", "cover 05-07 00-00"]).is_empty()
+}
+
 test "one slot can have several problems" {
   expect found(["010002 1 long A", "050004 1 fore A"])
     == ["050004 no_aft_half", "050004 gap_below", "050004 repeated_number"]

@@ -1,7 +1,7 @@
 // Everything that a crane can lift off a ship, and what blocks what. A hatch cover is treated as a
 // wide, flat box between the hold's top tier and the deck's lowest, so one rule covers both.
 import ./containers { Container, fills }
-import ./plan { Address, Bay, Cover, Row, across, first_deck_tier }
+import ./plan { Address, Bay, Cover, Row, across, first_deck_tier, lies_across }
 
 pub type Piece = box(Container) | cover(number: Int, Cover)
 
@@ -134,13 +134,7 @@ pub proof fn a_cover_parts_deck_from_hold(
   box: Container,
   slot: Address,
 ) {
-  require fills(box, slot), cover.first_bay <= slot.bay <= cover.last_bay
-  require not is_left_of(slot.row, cover.left_row), not is_left_of(cover.right_row, slot.row)
+  require fills(box, slot), lies_across(cover, slot.bay, slot.row)
   claim if slot.tier <= 80 { blocks(:cover(number, cover), :box(box)) }
   claim if slot.tier >= 82 { blocks(:box(box), :cover(number, cover)) }
-}
-
-// From left to right, the rows are 98, 96 … 02, 00, 01, 03 … 99.
-spec fn is_left_of(a: Row, b: Row) -> Bool {
-  if a % 2 == 0 { b % 2 == 1 or b < a } else { b % 2 == 1 and b > a }
 }
