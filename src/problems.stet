@@ -72,11 +72,23 @@ spec fn has_fault(loaded: Plan, slot: Address, cargo: Cargo, fault: Fault) -> Bo
   }
 }
 
+// Whether a box with that number begins in the slot.
+spec fn begins_box(loaded: Plan, slot: Address, number: ContainerNumber) -> Bool {
+  loaded.slots.get(slot) is some(cargo)
+    and cargo.number == number
+    and not is_joined_aft(loaded.slots, slot)
+}
+
 spec fn is_true_of(loaded: Plan, problem: Problem) -> Bool {
   cargo = loaded.slots.get(problem.address) else return false
   cargo.number == problem.number
-    and (problem.fault == :repeated_number
-      or has_fault(loaded, problem.address, cargo, problem.fault))
+    and if problem.fault == :repeated_number {
+      begins_box(loaded, problem.address, cargo.number) and any other, _ in loaded.slots {
+        other != problem.address and begins_box(loaded, other, cargo.number)
+      }
+    } else {
+      has_fault(loaded, problem.address, cargo, problem.fault)
+    }
 }
 
 pub fn find(loaded: Plan) -> List<Problem> {
@@ -84,6 +96,18 @@ pub fn find(loaded: Plan) -> List<Problem> {
   claim every slot, cargo in loaded.slots {
     every fault: Fault {
       if has_fault(loaded, slot, cargo, fault) { is_reported(result, slot, fault) }
+    }
+  }
+
+  // So is at least one of any two boxes that share a number.
+  claim every first, cargo in loaded.slots {
+    every second, _ in loaded.slots {
+      if first != second
+          and begins_box(loaded, first, cargo.number)
+          and begins_box(loaded, second, cargo.number) {
+        is_reported(result, first, :repeated_number)
+          or is_reported(result, second, :repeated_number)
+      }
     }
   }
 
@@ -97,6 +121,25 @@ pub fn find(loaded: Plan) -> List<Problem> {
       every fault: Fault {
         if not _rest.has(slot) and has_fault(loaded, slot, held, fault) {
           is_reported(problems, slot, fault)
+        }
+      }
+    }
+
+    invariant every number: Text {
+      numbers.has(number) == any slot, held in loaded.slots {
+        not _rest.has(slot) and held.number == number and not is_joined_aft(loaded.slots, slot)
+      }
+    }
+
+    invariant every first, held in loaded.slots {
+      every second, _ in loaded.slots {
+        if first != second
+            and not _rest.has(first)
+            and not _rest.has(second)
+            and begins_box(loaded, first, held.number)
+            and begins_box(loaded, second, held.number) {
+          is_reported(problems, first, :repeated_number)
+            or is_reported(problems, second, :repeated_number)
         }
       }
     }
@@ -117,6 +160,7 @@ pub fn find(loaded: Plan) -> List<Problem> {
     }
 
     is_counted = cargo.part == :aft and partner is not none
+    prove is_counted == is_joined_aft(loaded.slots, address)
     if not is_counted and not numbers.add(cargo.number) {
       problems.push(Problem { address, number: cargo.number, fault: :repeated_number })
     }

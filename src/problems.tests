@@ -74,6 +74,11 @@ test "each end of a long deck box needs a cover, which reaches only as far as it
   expect found(boxes + ["cover 01-03 00-00", "cover 05-07 00-00"]).is_empty()
 }
 
+test "each further box with the same number is reported once, whatever its shape" {
+  expect found(["010002 1 short A", "010102 1 long B", "010202 1 aft A"])
+    == ["010102 repeated_number", "010202 no_fore_half", "010202 repeated_number"]
+}
+
 test "one slot can have several problems" {
   expect found(["010002 1 long A", "050004 1 fore A"])
     == ["050004 no_aft_half", "050004 gap_below", "050004 repeated_number"]
