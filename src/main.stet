@@ -6,7 +6,7 @@ import ./containers
 import ./legacy { Legacy }
 import ./listing
 import ./plan { Plan }
-import ./problems
+import ./problems { Problem }
 import ./reader
 import ./ship { Ship }
 import ./stacks
@@ -70,11 +70,35 @@ fn read_with_stet(bytes: [u8]) -> Reading {
   :accepted(reader.read(bytes) catch damage { return :refused("{damage}") })
 }
 
+// Whether the plan has been searched for problems, and each that was found has been printed.
+spec fn is_reported(loaded: Plan) -> Bool {
+  any problems.find(searched) returned found {
+    identical(searched, loaded) and every problem in found { is_printed(problem) }
+  }
+}
+
+spec fn is_printed(problem: Problem) -> Bool {
+  any io.print_error(line) returned _ { line.ends_with("{problem}") }
+}
+
 // Every command calls this before it prints, since a pipe that's closed early ends the program.
 fn report_problems(file: cli.File, loaded: Plan) -> Outcome {
+  claim is_reported(loaded)
+
   found = problems.find(loaded)
-  for problem in found { io.print_error("bayplan: {file}: {problem}") }
+  print_problems(file, found)
   if found.is_empty() { :sound } else { :flawed }
+}
+
+fn print_problems(file: cli.File, found: [Problem]) {
+  claim every problem in found { is_printed(problem) }
+
+  for index, problem in found {
+    invariant every earlier in found[..index] { is_printed(earlier) }
+
+    io.print_error("bayplan: {file}: {problem}")
+    prove is_printed(problem)
+  }
 }
 
 fn print(text: Str) {
@@ -170,10 +194,32 @@ fn print_lone_refusal(file: cli.File, loaded: Plan, reader_name: Str, why: Str) 
   :different
 }
 
+// When both readers accept one file, it's the new reader's plan that is reported.
+spec fn are_all_plans_reported() -> Bool {
+  (after reader.read(_) returned loaded { is_reported(loaded) })
+    and (after listing.parse(_) returned loaded { is_reported(loaded) })
+    and after Legacy.read(_) returned loaded {
+      is_reported(loaded) or read_with_stet returned :accepted(_)
+    }
+}
+
+spec fn was_a_problem_found() -> Bool {
+  any problems.find(_) returned found { not found.is_empty() }
+}
+
 fn run(command: Command) -> Outcome {
   // No command prints or saves anything until it has reported a plan's problems.
-  claim before io.write_stdout(_) { report_problems returned _ }
-  claim before io.save(_, _) { report_problems returned _ }
+  claim before io.write_stdout(_) { report_problems returned _ and are_all_plans_reported() }
+  claim before io.save(_, _) { report_problems returned _ and are_all_plans_reported() }
+  claim never uses Stdout except [io.write_stdout]
+  claim never uses files except [files.read, io.save]
+
+  // Nor does it end without reporting them, even if it fails.
+  claim are_all_plans_reported()
+
+  // A plan with problems never passes as sound, and a sound one is never called flawed.
+  claim if succeeds and result == :sound { not was_a_problem_found() }
+  claim if succeeds and result == :flawed { was_a_problem_found() }
 
   match command {
     :pack(source, options) => pack(source, options.out)

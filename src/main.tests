@@ -1,4 +1,5 @@
 // These tests run the real main on a simulated machine, with the real C module.
+import glue
 import server/scenarios { CommandResult, check_all_or_nothing, check_concurrent }
 import server/scenarios { read_file_bytes, run_command, write_file }
 import ./samples { small_file, small_plan }
@@ -162,20 +163,36 @@ test "lifts lists every port of the voyage, or one" with scenarios {
   })
 }
 
+// This has a fault of each kind.
+const flawed_listing = small_listing + """
+  010086 MSKU7654321 short NLRTM
+  050002 MSKU1111111 fore DEHAM
+  090002 MSKU2222222 aft DEHAM
+  110002 MSKU3333333 fore DEHAM
+  110004 MSKU4444444 short NLRTM
+  110082 MSKU5555555 short NLRTM
+  130002 MSKU3333333 aft NLRTM
+  150002 MSKU5555555 short NLRTM
+  """
+
 fn flaws_in(file: Str) -> Text {
   """
     bayplan: {file}: slot 010086 MSKU7654321: unsupported: the slot below is empty
     bayplan: {file}: slot 050002 MSKU1111111: unmatched half: its aft half isn't in the next slot
+    bayplan: {file}: slot 090002 MSKU2222222: unmatched half: its fore half isn't in the slot before
+    bayplan: {file}: slot 110002 MSKU3333333: its halves name different ports, and the earlier port is used
+    bayplan: {file}: slot 110004 MSKU4444444: unsupported: one end stands on the middle of a long box
+    bayplan: {file}: slot 110082 MSKU5555555: unsupported: there's cargo in the hold below, and no hatch cover
+    bayplan: {file}: slot 150002 MSKU5555555: another box has the same number
 
     """
 }
 
+expect problems.Fault.all.all(fault => flaws_in("bad.bay").contains(fault.message))
+
 test "every command reports a plan's problems, and still does its job" with scenarios {
   with_tool(() => {
-    write_file(
-      "bad.txt",
-      small_listing + "010086 MSKU7654321 short NLRTM\n050002 MSKU1111111 fore DEHAM",
-    )
+    write_file("bad.txt", flawed_listing)
     expect run_command("pack bad.txt --out bad.bay")
       == CommandResult { exit_code: 1, stderr: flaws_in("bad.txt") }
     for (command, exit_code) in [
@@ -196,6 +213,26 @@ test "every command reports a plan's problems, and still does its job" with scen
     expect twice.exit_code == 1 and twice.stderr == flaws_in("bad.bay").repeat(2)
     expect run_command("compare bad.bay --against none.bay").stderr
       == flaws_in("bad.bay") + "bayplan: none.bay: no such file or folder\n"
+  })
+}
+
+test "compare reports the problems of a plan that only one reader accepts" with scenarios {
+  with_tool(() => {
+    write_file("bad.txt", flawed_listing)
+    expect run_command("pack bad.txt --out bad.bay").exit_code == 1
+    Legacy.read.answer_next(glue.LibraryError { message: "out of memory" })
+    expect run_command("compare bad.bay") == CommandResult {
+      exit_code: 4,
+      stdout: "Only the C reader refuses the file: out of memory\n",
+      stderr: flaws_in("bad.bay"),
+    }
+
+    Legacy.read.answer_next(listing.parse(flawed_listing))
+    expect run_command("compare bad.txt") == CommandResult {
+      exit_code: 4,
+      stdout: "Only the new reader refuses the file: it isn't a plan file\n",
+      stderr: flaws_in("bad.txt"),
+    }
   })
 }
 

@@ -40,6 +40,15 @@ expect_exit 1 pack flawed.txt --out flawed.bay
 "$PROGRAM" lifts flawed.bay 2> err | true
 expect_text err 'unmatched half'
 
+# Output that can't be written has its own exit code, and the problems are still reported.
+if [ -w /dev/full ]; then
+  code=0
+  "$PROGRAM" lifts flawed.bay > /dev/full 2> err || code=$?
+  test $code = 3
+  expect_text err 'unmatched half'
+  expect_text err 'the output is incomplete'
+fi
+
 head -c 100 petrel.bay > cut.bay
 expect_exit 2 slots cut.bay
 expect_text err 'cut short'
