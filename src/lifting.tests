@@ -1,10 +1,9 @@
-import ./containers
 import ./samples { sketch }
 
 // The list for each port, with boxes by their addresses.
 fn lists(lines: [Str]) -> List<Text> {
   loaded = sketch(lines)
-  vessel = Ship(containers.join(loaded.slots), loaded.covers)
+  vessel = Ship(loaded)
   List.filled_by(
     3,
     call => lifts_at(vessel, call)

@@ -2,7 +2,6 @@
 import cli
 import io
 import ./comparison
-import ./containers
 import ./legacy { Legacy }
 import ./listing
 import ./plan { Plan }
@@ -56,6 +55,13 @@ fn read_file(file: cli.File) -> List<u8> {
 }
 
 fn read_plan(file: cli.File) -> Plan {
+  claim if succeeds {
+    any io.read(path, _) returned bytes {
+      path == file.path()
+        and any reader.read(given) returned loaded { given == bytes and identical(loaded, result) }
+    }
+  }
+
   bytes = read_file(file)
   reader.read(bytes) catch damage { fail bad_input("{file}: {damage}") }
 }
@@ -102,6 +108,8 @@ fn print_problems(file: cli.File, found: [Problem]) {
 }
 
 fn print(text: Str) {
+  claim if succeeds { io.printed() == text.bytes }
+
   io.write_stdout(text) catch e {
     fail Failure { outcome: :lost_output, message: "the output is incomplete: {e.unquoted()}" }
   }
@@ -133,10 +141,33 @@ fn print_plan(file: cli.File, show: fn(Plan) -> Text) -> Outcome {
   outcome
 }
 
+spec fn is_list_printed(call: Int) -> Bool {
+  any work_list.show(call: shown) returned text { shown == call and print(text) returned _ }
+}
+
 fn print_lifts(file: cli.File, only_port: Text?) -> Outcome {
+  // Each list is made from the whole of the plan that was read, for a port that was asked for.
+  claim before work_list.show(shown, voyage, call) {
+    last read_plan(file) returned whole
+      and shown.matches(whole)
+      and voyage == whole.voyage
+      and call < voyage.size
+      and (only_port is none or only_port == voyage[call])
+  }
+
+  // Those lists are all that's printed, and none is left out.
+  claim before print(text) { text == "\n" or last work_list.show returned text }
+  claim if succeeds {
+    after read_plan(_) returned whole {
+      every call, name in whole.voyage {
+        if only_port is none or only_port == name { is_list_printed(call) }
+      }
+    }
+  }
+
   loaded = read_plan(file)
   outcome = report_problems(file, loaded)
-  vessel = Ship(containers.join(loaded.slots), loaded.covers)
+  vessel = Ship(loaded)
   if only_port is some(wanted) {
     call = loaded.voyage.find_where(name => name == wanted) else fail bad_input(
       "{file}: {wanted} isn't on the voyage, which is {loaded.voyage.join(" ")}"
@@ -146,6 +177,8 @@ fn print_lifts(file: cli.File, only_port: Text?) -> Outcome {
   }
 
   for call in 0..loaded.voyage.size {
+    invariant every earlier in 0..call { is_list_printed(earlier) }
+
     if call > 0 { print("\n") }
     print(work_list.show(vessel, loaded.voyage, call))
   }

@@ -1,7 +1,7 @@
 // Everything that a crane can lift off a ship, and what blocks what. A hatch cover is treated as a
 // wide, flat box between the hold's top tier and the deck's lowest, so one rule covers both.
-import ./containers { Container, fills }
-import ./plan { Address, Bay, Cover, Row, across, first_deck_tier, lies_across }
+import ./containers { Container, fills, is_recorded }
+import ./plan { Address, Bay, Cover, Plan, across, first_deck_tier, lies_across }
 
 pub type Piece = box(Container) | cover(number: Int, Cover)
 
@@ -75,14 +75,58 @@ pub type Ship { pub readonly pieces: List<Piece> }
     }
   }
 
+pub spec fn Piece.is_in_slot(self, slot: Address) -> Bool { self is :box(box) and fills(box, slot) }
+
+spec fn Piece.is_from(self, loaded: Plan) -> Bool {
+  match self {
+    :box(box) => is_recorded(loaded.slots, box)
+    :cover(number, cover) => number >= 1 and loaded.covers.get(number - 1) == cover
+  }
+}
+
+// Whether the pieces are all of the plan's boxes and covers, once each, and nothing else.
+pub spec fn Ship.matches(self, loaded: Plan) -> Bool {
+  (every slot, _ in loaded.slots {
+    any piece in @pieces { piece.is_in_slot(slot) }
+  })
+    and (every index, cover in loaded.covers { @pieces.has(:cover(index + 1, cover)) })
+    and (every piece in @pieces { piece.is_from(loaded) })
+    and are_distinct(@pieces)
+}
+
+spec fn are_distinct<T: Exact>(items: [T]) -> Bool {
+  every later in 0..items.size {
+    every earlier in 0..later { items[earlier] != items[later] }
+  }
+}
+
+pub fn Ship.new(loaded: Plan) -> Ship {
+  claim result.matches(loaded)
+
+  boxes = containers.join(loaded.slots)
+  prove every box in boxes { fills(box, box.address) }
+  prove are_distinct(boxes)
+  in_crane_order(boxes, loaded.covers)
+}
+
 // The order goes from bow to stern, a section at a time, and from the top down in each section.
-pub fn Ship.new(boxes: [Container], covers: [Cover]) -> Ship {
+fn in_crane_order(boxes: [Container], covers: [Cover]) -> Ship {
   // Each box is one piece, and so is each cover.
   claim every box: Container {
     result.pieces.count(piece => piece == :box(box)) == boxes.count(each => each == box)
   }
 
   claim every index, cover in covers { result.pieces.has(:cover(index + 1, cover)) }
+
+  claim if are_distinct(boxes) { are_distinct(result.pieces) }
+
+  // Nothing else is.
+  claim every piece in result.pieces {
+    match piece {
+      :box(box) => boxes.has(box)
+      :cover(number, cover) => number >= 1 and covers.get(number - 1) == cover
+    }
+  }
 
   var pieces: List<Piece> = boxes.map(box => Piece.box(box))
   for index, cover in covers { pieces.push(:cover(index + 1, cover)) }

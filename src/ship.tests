@@ -2,7 +2,7 @@ import ./samples { sketch }
 
 fn order(lines: [Str]) -> List<Text> {
   loaded = sketch(lines)
-  Ship(containers.join(loaded.slots), loaded.covers).pieces.map(piece => match piece {
+  Ship(loaded).pieces.map(piece => match piece {
     :box(box) => "{box.address}"
     :cover(number, _) => "cover {number}"
   })

@@ -1,6 +1,5 @@
 // A model crane follows the printed lists on small, crowded ships. It knows only which cells each
 // box and cover takes up, and uses none of the program's geometry.
-import ./containers
 import ./samples { sketch }
 
 // A cell is a bay from 0 to 3, which are 01 to 07, and a position in `rows`.
@@ -65,7 +64,7 @@ test "a crane can follow each list, delivers all the cargo, and lifts nothing ne
 ) {
   (things, lines) = stow(panels, loads)
   loaded = sketch(lines.map(line => line[..]))
-  vessel = Ship(containers.join(loaded.slots), loaded.covers)
+  vessel = Ship(loaded)
   var aboard = things
   for call in 0..3 {
     var aside = List<Thing>(), lifted = List<Thing>()
