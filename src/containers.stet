@@ -45,7 +45,7 @@ pub spec fn are_halves(slots: Map<Address, Cargo>, fore: Address, aft: Address) 
 }
 
 // The slot in the next bay, or the same one if that would be off the ship.
-spec fn toward_bow(slot: Address) -> Address {
+pub spec fn toward_bow(slot: Address) -> Address {
   if slot.bay > 1 { Address { ..slot, bay: slot.bay - 2 } } else { slot }
 }
 

@@ -77,7 +77,7 @@ pub type Ship { pub readonly pieces: List<Piece> }
 
 pub spec fn Piece.is_in_slot(self, slot: Address) -> Bool { self is :box(box) and fills(box, slot) }
 
-spec fn Piece.is_from(self, loaded: Plan) -> Bool {
+pub spec fn Piece.is_from(self, loaded: Plan) -> Bool {
   match self {
     :box(box) => is_recorded(loaded.slots, box)
     :cover(number, cover) => number >= 1 and loaded.covers.get(number - 1) == cover

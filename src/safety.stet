@@ -1,0 +1,171 @@
+// The claims in lifting.stet speak of pieces, by helpers that the code uses too. These say what the
+// lists mean for the plan's own slots and covers, and use none of those helpers.
+part of lifting
+
+// The position in the voyage of the port where the box in this slot leaves the ship.
+spec fn port_of(loaded: Plan, slot: Address) -> Int {
+  cargo = loaded.slots.get(slot) else return -1
+  if is_joined_fore(loaded.slots, slot) and loaded.slots.get(toward_stern(slot)) is some(aft) {
+    min(cargo.call, aft.call)
+  } else if is_joined_aft(loaded.slots, slot) and loaded.slots.get(toward_bow(slot)) is some(fore) {
+    min(cargo.call, fore.call)
+  } else {
+    cargo.call
+  }
+}
+
+spec fn empties(vessel: Ship, lifts: [Size], slot: Address) -> Bool {
+  any lift in lifts {
+    vessel.pieces.get(lift) is some(piece) and piece.is_in_slot(slot)
+  }
+}
+
+spec fn opens(vessel: Ship, lifts: [Size], number: Int) -> Bool {
+  any lift in lifts {
+    vessel.pieces.get(lift) is some(:cover(opened, _)) and opened == number
+  }
+}
+
+proof fn a_box_leaves_at_its_slots_port(loaded: Plan, piece: Piece, slot: Address) {
+  require piece.is_from(loaded), piece.is_in_slot(slot)
+  claim piece is :box(box) and box.call == port_of(loaded, slot)
+}
+
+// A list empties every slot that's due at its port, and none that an earlier port has emptied.
+pub proof fn all_cargo_is_reached(loaded: Plan, vessel: Ship, call: Size, slot: Address) {
+  require vessel.matches(loaded)
+  claim if lifts_at(vessel, call) returns lifts {
+    (port_of(loaded, slot) != call or empties(vessel, lifts, slot))
+      and (port_of(loaded, slot) >= call or not empties(vessel, lifts, slot))
+  }
+
+  prove every piece in vessel.pieces {
+    if piece.is_in_slot(slot) { piece is :box(box) and box.call == port_of(loaded, slot) }
+  } by {
+    a_box_leaves_at_its_slots_port(loaded, piece, slot)
+  }
+}
+
+pub proof fn no_box_is_lifted_from_under_another(
+  loaded: Plan,
+  vessel: Ship,
+  call: Size,
+  slot: Address,
+  above: Address,
+) {
+  require vessel.matches(loaded), port_of(loaded, above) >= call
+  require above.bay == slot.bay, above.row == slot.row, above.tier > slot.tier
+  claim if lifts_at(vessel, call) returns lifts {
+    every step, lift in lifts {
+      if vessel.pieces[lift].is_in_slot(slot) { empties(vessel, lifts[..step], above) }
+    }
+  }
+
+  if vessel.pieces.first_where(piece => piece.is_in_slot(above)) is some(upper) {
+    a_box_leaves_at_its_slots_port(loaded, upper, above)
+    prove every piece in vessel.pieces {
+      if piece.is_in_slot(slot) { blocks(upper, piece) }
+    }
+  }
+}
+
+pub proof fn no_box_is_lifted_through_a_cover(
+  loaded: Plan,
+  vessel: Ship,
+  call: Size,
+  slot: Address,
+  index: Size,
+) {
+  require vessel.matches(loaded), index < loaded.covers.size
+  require lies_across(loaded.covers[index], slot.bay, slot.row), slot.tier <= 80
+  claim if lifts_at(vessel, call) returns lifts {
+    every step, lift in lifts {
+      if vessel.pieces[lift].is_in_slot(slot) { opens(vessel, lifts[..step], index + 1) }
+    }
+  }
+
+  prove every piece in vessel.pieces {
+    if piece.is_in_slot(slot) { blocks(:cover(index + 1, loaded.covers[index]), piece) }
+  }
+}
+
+pub proof fn no_cover_is_opened_under_a_box(
+  loaded: Plan,
+  vessel: Ship,
+  call: Size,
+  slot: Address,
+  index: Size,
+) {
+  require vessel.matches(loaded), index < loaded.covers.size, port_of(loaded, slot) >= call
+  require lies_across(loaded.covers[index], slot.bay, slot.row), slot.tier >= 82
+  claim if lifts_at(vessel, call) returns lifts {
+    every step, lift in lifts {
+      if vessel.pieces[lift] is :cover(number, _) and number == index + 1 {
+        empties(vessel, lifts[..step], slot)
+      }
+    }
+  }
+
+  if vessel.pieces.first_where(piece => piece.is_in_slot(slot)) is some(upper) {
+    a_box_leaves_at_its_slots_port(loaded, upper, slot)
+    prove blocks(upper, :cover(index + 1, loaded.covers[index]))
+  }
+}
+
+// An unmatched half also takes the room of its missing half.
+spec fn takes_room(piece: Piece, bay: Bay, row: Row) -> Bool {
+  match piece {
+    :cover(_, cover) => lies_across(cover, bay, row)
+    :box(box) => row == box.address.row
+      and (bay == box.address.bay or match box.shape {
+        :short => false
+        :long | :lone_fore => bay == box.address.bay + 2
+        :lone_aft => bay == box.address.bay - 2
+      })
+  }
+}
+
+spec fn is_higher(upper: Piece, lower: Piece) -> Bool {
+  match (upper, lower) {
+    (:box(top), :box(bottom)) => top.address.tier > bottom.address.tier
+    (:box(top), :cover(_, _)) => top.address.tier >= 82
+    (:cover(_, _), :box(bottom)) => bottom.address.tier <= 80
+    (:cover(_, _), :cover(_, _)) => false
+  }
+}
+
+spec fn is_straight_above(upper: Piece, lower: Piece) -> Bool {
+  is_higher(upper, lower) and any bay: Bay {
+    any row: Row { takes_room(upper, bay, row) and takes_room(lower, bay, row) }
+  }
+}
+
+proof fn blocking_is_being_straight_above(upper: Piece, lower: Piece) {
+  claim blocks(upper, lower) == is_straight_above(upper, lower)
+
+  bay = max(upper.area().first_bay, lower.area().first_bay)
+  if upper is :box(box) {
+    prove if blocks(upper, lower) {
+      takes_room(upper, bay, box.address.row) and takes_room(lower, bay, box.address.row)
+    }
+  } else if lower is :box(box) {
+    prove if blocks(upper, lower) {
+      takes_room(upper, bay, box.address.row) and takes_room(lower, bay, box.address.row)
+    }
+  }
+}
+
+pub proof fn nothing_is_lifted_needlessly(vessel: Ship, call: Size) {
+  claim if lifts_at(vessel, call) returns lifts {
+    every lift in lifts {
+      (vessel.pieces[lift] is :box(box) and box.call == call)
+        or any other in lifts { is_straight_above(vessel.pieces[lift], vessel.pieces[other]) }
+    }
+  }
+
+  prove every upper: Piece {
+    every lower: Piece { blocks(upper, lower) == is_straight_above(upper, lower) }
+  } by {
+    blocking_is_being_straight_above(upper, lower)
+  }
+}
