@@ -2,6 +2,7 @@
 import glue
 import server/scenarios { CommandResult, check_all_or_nothing, check_concurrent }
 import server/scenarios { read_file_bytes, run_command, write_file }
+import ./model { Model, crowded }
 import ./samples { small_file, small_plan }
 
 const petrel: [u8] = embed "../samples/petrel.txt"
@@ -160,6 +161,18 @@ test "lifts lists every port of the voyage, or one" with scenarios {
 
     expect run_command("lifts small.bay --port GBFXT")
       == refusal("small.bay: GBFXT isn't on the voyage, which is NLRTM DEHAM")
+  })
+}
+
+test "a crane can follow what the command prints for a packed plan" with scenarios {
+  modeled = Model(crowded(u64(each(0..12))))
+  with_tool(() => {
+    write_file("model.txt", listing.show(modeled.plan()))
+    packed = run_command("pack model.txt --out model.bay")
+    lists = model.ports.map(name => run_command("lifts model.bay --port {name}").stdout)
+    modeled.expect_crane_can_follow(lists)
+    whole = run_command("lifts model.bay")
+    expect whole.stdout == lists.join("\n") and whole.exit_code == packed.exit_code
   })
 }
 

@@ -1,0 +1,193 @@
+// A model of small, crowded ships, and of a crane that follows their printed lists. It knows only
+// which cells each box and cover takes up, and uses none of the program's geometry.
+import random
+import ./plan { Plan }
+import ./samples { sketch }
+
+// A cell is a bay from 0 to 49, which are 01 to 99, and a position in `rows`.
+pub data Cell { bay: Int, row: Int }
+
+pub const rows: List<Text> = ["02", "00", "01", "03"]
+pub const ports: List<Text> = ["A", "B", "C"]
+
+// All of a model ship is in five bays, which begin here.
+pub table Region | first_bay: Int {
+  bow            | 0
+  amidships      | 23
+  stern          | 45
+}
+
+pub type Offset = Int where 0 <= it <= 4
+pub type Lane = Int where 0 <= it <= 3
+pub type Call = Int where 0 <= it <= 2
+pub type Gap = Int where 0 <= it <= 39
+
+pub table Kind | label: Str {
+  short        | "short"
+  long         | "long"
+  fore         | "unmatched fore half"
+  aft          | "unmatched aft half"
+}
+
+// A long box's aft half names `aft_call`. `gap` is the number of empty slots under the box.
+pub data Load {
+  bay: Offset,
+  row: Lane,
+  is_on_deck: Bool,
+  kind: Kind,
+  gap: Gap,
+  call: Call,
+  aft_call: Call,
+}
+
+pub data Panel { bay: Offset, other_bay: Offset, row: Lane, other_row: Lane }
+
+pub data Stowage { region: Region, panels: List<Panel>, loads: List<Load> }
+  where panels.size <= 12 and loads.size <= 150
+
+// Generated lists are mostly short, so this makes fuller ships, with one box in four out of order.
+pub fn crowded(seed: u64) -> Stowage {
+  var rng = random.new(seed)
+  panels = List.filled_by(rng.below(13), _ => {
+    (bay, row) = (rng.below(5), rng.below(4))
+    Panel { bay, other_bay: min(bay + rng.below(3), 4), row, other_row: rng.below(4) }
+  })
+
+  loads = List.filled_by(rng.below(151), _ => {
+    (is_odd, call) = (rng.below(4) == 0, rng.below(3))
+    Load {
+      bay: rng.below(5),
+      row: rng.below(4),
+      is_on_deck: rng.below(2) == 0,
+      kind: Kind.all[rng.below(if is_odd { 4 } else { 2 })],
+      gap: if is_odd { [0, 1, 2, 39][rng.below(4)] } else { 0 },
+      call,
+      aft_call: if is_odd { rng.below(3) } else { call },
+    }
+  })
+
+  Stowage { region: Region.all[rng.below(3)], panels, loads }
+}
+
+// A box, or a cover, which has no `call`. `name` is the text by which the program names it. `room`
+// is its cells, and for an unmatched half, that of the missing one too.
+pub data Thing { name: Text, cells: List<Cell>, room: List<Cell>, level: Int, call: Int? }
+
+fn Thing.is_over(self, other: Thing) -> Bool {
+  @level > other.level and @room.any(cell => other.room.has(cell))
+}
+
+pub fn Thing.shares_a_cell(self, cells: [Cell]) -> Bool { @cells.any(cell => cells.has(cell)) }
+
+pub fn bay_text(bay: Int) -> Text { (2 * bay + 1).zero_pad(2) }
+
+pub data Model { things: List<Thing>, lines: List<Text> }
+
+pub fn Model.new(stowage: Stowage) -> Model {
+  var model = Model { things: [], lines: [] }
+  for panel in stowage.panels { model.add_cover(stowage.region, panel) }
+  for load in stowage.loads { model.add_box(stowage.region, load) }
+  model
+}
+
+pub fn Model.plan(self) -> Plan { sketch(@lines.map(line => line[..])) }
+
+fn Model.add_cover(edit self, region: Region, panel: Panel) {
+  first = region.first_bay + min(panel.bay, panel.other_bay)
+  last = region.first_bay + max(panel.bay, panel.other_bay)
+  (left, right) = (min(panel.row, panel.other_row), max(panel.row, panel.other_row))
+  var cells = List<Cell>()
+  for bay in first..=last {
+    for row in left..=right { cells.push(Cell { bay, row }) }
+  }
+
+  (bays, across) = ("{bay_text(first)}-{bay_text(last)}", "{rows[left]}-{rows[right]}")
+  name = "cover {@things.size + 1}, bays {bays} rows {across}"
+  @things.push(Thing { name, cells, room: cells, level: 81, call: none })
+  @lines.push("cover {bays} {across}")
+}
+
+// Lowers the box onto whatever is already there, and leaves it out if that stack is full.
+fn Model.add_box(edit self, region: Region, load: Load) {
+  is_long = load.kind == :long
+  bay = region.first_bay + if is_long { min(load.bay, 3) } else { load.bay }
+  here = Cell { bay, row: load.row }
+  room: List<Cell> = match load.kind {
+    :short => [here]
+    :long | :fore => [here, Cell { ..here, bay: bay + 1 }]
+    :aft => [Cell { ..here, bay: bay - 1 }, here]
+  }
+
+  cells: List<Cell> = if is_long { room } else { [here] }
+  (floor, ceiling) = if load.is_on_deck { (82, 98) } else { (2, 80) }
+  below = @things.filter(thing => floor <= thing.level <= ceiling and thing.shares_a_cell(cells))
+  lowest = below.map(thing => thing.level + 2).max() else floor
+  if lowest > ceiling { return }
+
+  level = min(lowest + 2 * load.gap, ceiling)
+  (serial, place) = (@things.size, "{rows[load.row]}{level.zero_pad(2)}")
+  part = if is_long { "fore" } else { load.kind.name }
+  @lines.push("{bay_text(bay)}{place} {serial} {part} {ports[load.call]}")
+  if is_long {
+    @lines.push("{bay_text(bay + 1)}{place} {serial} aft {ports[load.aft_call]}")
+  }
+
+  call = if is_long { min(load.call, load.aft_call) } else { load.call }
+  slot = "{(2 * bay + cells.size).zero_pad(2)}{place}"
+  name = "{slot} TEST{serial.zero_pad(7)} {load.kind.label} for {ports[call]}"
+  @things.push(Thing { name, cells, room, level, call })
+}
+
+// The first bay of a thing's section.
+fn Model.section(self, thing: Thing) -> Int {
+  var bay = max(thing.room[0].bay, 0)
+  while bay > 0
+      and @things.any(
+        other => other.room.any(cell => cell.bay == bay) and other.room[0].bay < bay
+      ) {
+    bay -= 1
+  }
+
+  bay
+}
+
+// Sails the voyage. The crane has to be able to follow each list, deliver all the cargo and lift
+// nothing needlessly, and each line has to be numbered, worded and counted rightly.
+pub fn Model.expect_crane_can_follow(self, lists: [Text]) {
+  expect lists.size == ports.size
+  var aboard = @things
+  for call, list in lists {
+    var lifted = List<Thing>()
+    lines = list.lines()
+    for step, line in lines[1..] {
+      found =
+        aboard.find_where(thing => line.ends_with(thing.name)) else panic("not on board: {line}")
+      thing = aboard.remove(found)
+      expect not aboard.any(other => other.is_over(thing))
+      action = if thing.call is none {
+        "open      "
+      } else if thing.call == call {
+        "discharge "
+      } else {
+        "lift aside"
+      }
+
+      expect line.trim_start() == "{step + 1}. {action} {thing.name}"
+      expect line.find('.') == "{lines.size - 1}".size + 2
+      lifted.push(thing)
+    }
+
+    aside = lifted.filter(thing => thing.call != call)
+    expect not aboard.any(thing => thing.call == call)
+    expect aside.all(thing => lifted.any(other => thing.is_over(other)))
+    expect lifted.map(thing => (@section(thing), -thing.level)).is_sorted()
+
+    due = (lifted.size - aside.size).with_noun("box", "boxes")
+    covers = aside.count(thing => thing.call is none)
+    expect lines[0]
+      == "{ports[call]}: {due} to discharge, {aside.size - covers} to lift aside, {covers.with_noun("cover", "covers")} to open"
+    aboard.append(aside)
+  }
+
+  expect aboard.all(thing => thing.call is none)
+}
