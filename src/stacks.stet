@@ -1,38 +1,126 @@
 // Groups whole containers into stacks, and shows them with their hatch covers.
-import ./containers { Container }
+import ./containers { Container, fills }
 import ./listing
-import ./plan { Bay, Cover, Plan, Row, across, first_deck_tier }
+import ./plan { Address, Bay, Cover, Plan, Row, across, first_deck_tier, lies_across }
 
 // The boxes of one row, on deck or in the hold, that share bays. A long box ties the two bays that
 // it's in into one stack. The boxes are listed from the top down.
-data Stack { is_on_deck: Bool, row: Row, first_bay: Bay, last_bay: Bay, boxes: List<Container> }
+type Stack { is_on_deck: Bool, row: Row, first_bay: Bay, last_bay: Bay, boxes: List<Container> }
+  // Its boxes are all within its heading.
+  claim every box in @boxes {
+    @is_on_deck == (box.address.tier >= 82)
+      and @row == box.address.row
+      and @first_bay <= box.address.bay
+      and box.address.bay + (if box.shape == :long { 2 } else { 0 }) <= @last_bay
+  }
 
-fn is_on_deck(box: Container) -> Bool { box.address.tier >= first_deck_tier }
-
-// Returns the stacks from bow to stern, with the deck before the hold, and from left to right.
-fn group(boxes: [Container]) -> List<Stack> {
-  var stacks = List<Stack>()
-  for box in boxes.sorted_by(box => (is_on_deck(box), box.address.row, box.address.bay)) {
-    if edit stacks.last() is some(stack) and stack.shares_a_bay(box) {
-      stack.last_bay = max(stack.last_bay, box.last_bay())
-      stack.boxes.push(box)
-    } else {
-      stacks.push(Stack {
-        is_on_deck: is_on_deck(box),
-        row: box.address.row,
-        first_bay: box.address.bay,
-        last_bay: box.last_bay(),
-        boxes: [box],
-      })
+  // They reach both of its end bays, and long ones tie all of its bays together.
+  claim any box in @boxes { box.address.bay == @first_bay }
+  claim every bay: Bay {
+    if @first_bay <= bay < @last_bay {
+      any box in @boxes { box.shape == :long and box.address.bay == bay }
     }
   }
 
-  for edit stack in stacks {
-    stack.boxes.sort_by(box => (-box.address.tier, box.address.bay))
-  }
+fn is_on_deck(box: Container) -> Bool { box.address.tier >= first_deck_tier }
 
+spec fn times_listed(stacks: [Stack], box: Container) -> Int {
+  stacks.sum(stack => stack.boxes.count_of(box))
+}
+
+// Whether no two of the stacks have a slot in common.
+spec fn are_apart(stacks: [Stack]) -> Bool {
+  every i, first in stacks {
+    every j, second in stacks {
+      i == j
+        or first.is_on_deck != second.is_on_deck
+        or first.row != second.row
+        or first.last_bay < second.first_bay
+        or second.last_bay < first.first_bay
+    }
+  }
+}
+
+// Returns the stacks from bow to stern, with the deck before the hold, and from left to right.
+fn group(boxes: [Container]) -> List<Stack> {
+  claim every box: Container { times_listed(result, box) == boxes.count_of(box) }
+  claim are_apart(result)
+
+  var stacks = gather(boxes.sorted_by(box => position_of(box)))
+  spec gathered = stacks
+  for edit stack in stacks { stack.sort_from_top() }
+  prove are_apart(stacks)
+  prove every box: Container { times_listed(stacks, box) == times_listed(gathered, box) }
   stacks.sort_by(stack => (stack.first_bay, not stack.is_on_deck, across(stack.row)))
   stacks
+}
+
+// In this order, the boxes of each stack are next to each other.
+fn position(is_deck: Bool, row: Row, bay: Bay) -> Int { (Int(is_deck) * 100 + row) * 100 + bay }
+
+fn position_of(box: Container) -> Int {
+  position(is_on_deck(box), box.address.row, box.address.bay)
+}
+
+// Takes the boxes in order of position, so that each can only belong to the latest stack.
+fn gather(boxes: [Container]) -> List<Stack> {
+  proved require every later in 0..boxes.size {
+    every earlier in 0..later { position_of(boxes[earlier]) <= position_of(boxes[later]) }
+  }
+
+  claim every box: Container { times_listed(result, box) == boxes.count_of(box) }
+  claim are_apart(result)
+
+  var stacks = List<Stack>()
+  for index, box in boxes {
+    invariant every other: Container {
+      times_listed(stacks, other) == boxes[..index].count_of(other)
+    }
+
+    invariant every stack in stacks {
+      every later in index..boxes.size {
+        position(stack.is_on_deck, stack.row, stack.first_bay) <= position_of(boxes[later])
+      }
+    }
+
+    invariant every later in 0..stacks.size {
+      every earlier in 0..later {
+        position(stacks[earlier].is_on_deck, stacks[earlier].row, stacks[earlier].last_bay)
+          < position(stacks[later].is_on_deck, stacks[later].row, stacks[later].first_bay)
+      }
+    }
+
+    if edit stacks.last() is some(stack) and stack.shares_a_bay(box) {
+      stack.add(box)
+    } else {
+      stacks.push(Stack(box))
+    }
+  }
+
+  stacks
+}
+
+fn Stack.new(box: Container) -> Stack {
+  Stack {
+    is_on_deck: is_on_deck(box),
+    row: box.address.row,
+    first_bay: box.address.bay,
+    last_bay: box.last_bay(),
+    boxes: [box],
+  }
+}
+
+fn Stack.add(edit self, box: Container) {
+  proved require @shares_a_bay(box)
+
+  @last_bay = max(@last_bay, box.last_bay())
+  @boxes.push(box)
+}
+
+fn Stack.sort_from_top(edit self) {
+  claim every box: Container { @boxes.count_of(box) == (old @boxes).count_of(box) }
+
+  @boxes.sort_by(box => (-box.address.tier, box.address.bay))
 }
 
 fn Stack.shares_a_bay(self, box: Container) -> Bool {
@@ -42,10 +130,15 @@ fn Stack.shares_a_bay(self, box: Container) -> Bool {
 }
 
 fn Stack.meets(self, cover: Cover) -> Bool {
+  claim result == any bay in @first_bay..=@last_bay { lies_across(cover, bay, @row) }
+
   cover.spans(max(@first_bay, cover.first_bay), @row) and cover.first_bay <= @last_bay
 }
 
 fn box_meets(box: Container, cover: Cover) -> Bool {
+  claim result == any slot: Address { fills(box, slot) and lies_across(cover, slot.bay, slot.row) }
+
+  prove fills(box, box.address) and fills(box, Address { ..box.address, bay: box.last_bay() })
   cover.spans(box.address.bay, box.address.row) or cover.spans(box.last_bay(), box.address.row)
 }
 

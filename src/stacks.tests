@@ -36,6 +36,19 @@ test "a stack can stand on two covers" {
   ]) == ["Deck stack, bays 03-05 row 00, on covers 1, 2: 030082"]
 }
 
+test "a short box doesn't narrow the stack that a long one began" {
+  expect grouped(["010002 1 long A", "010004 2 short A", "030004 3 short A"])
+    == ["Hold stack, bays 01-03 row 00, under no cover: 010004 030004 010002"]
+}
+
+test "a long box counts for the cover at each of its ends" {
+  covers: List<Str> = ["cover 01-03 00-00", "cover 05-07 00-00"]
+  expect show(sketch(covers + ["030002 1 long A", "030082 2 long A"])).lines()[1..3] == [
+    "Cover 1, bays 01-03 rows 00-00: 1 box on it, 1 under it",
+    "Cover 2, bays 05-07 rows 00-00: 1 box on it, 1 under it",
+  ]
+}
+
 test "an unmatched half is shown in its own slot, and marked" {
   expect show(sketch(["030082 1 aft B"]))
     .ends_with("  030082 TEST0000001 unmatched aft half for B\n")
