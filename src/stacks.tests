@@ -1,3 +1,4 @@
+import ./model { Cell, Model, Stowage, Thing, bay_text, crowded }
 import ./samples { sketch }
 
 // Each stack's heading, with the addresses of its boxes.
@@ -56,4 +57,72 @@ test "an unmatched half is shown in its own slot, and marked" {
 
 test "an empty ship has no stacks" {
   expect show(sketch([])) == "Sketch: 0 boxes in 0 slots and 0 stacks\n"
+}
+
+// The rest of this file works out the whole text from the model's cells, slowly.
+
+fn cells_of(pile: [Thing]) -> List<Cell> { pile.flat_map(box => box.cells) }
+
+// Each box makes one pile of all those that it touches.
+fn piles_of(boxes: [Thing]) -> List<List<Thing>> {
+  var piles = List<List<Thing>>()
+  for box in boxes {
+    var pile: List<Thing> = [box], others = List<List<Thing>>()
+    for other in piles {
+      if (other[0].level > 81) == (box.level > 81) and box.shares_a_cell(cells_of(other)) {
+        pile.append(other)
+      } else {
+        others.push(other)
+      }
+    }
+
+    piles = others
+    piles.push(pile.sorted_by(each => (-each.level, each.cells[0].bay)))
+  }
+
+  piles.sorted_by(pile => (bays_of(pile)[0], pile[0].level < 81, pile[0].cells[0].row))
+}
+
+fn bays_of(pile: [Thing]) -> List<Int> { cells_of(pile).map(cell => cell.bay).sorted() }
+
+fn pile_text(pile: [Thing], covers: [Thing]) -> Text {
+  bays = bays_of(pile)
+  (first, last) = (bay_text(bays[0]), bay_text(bays[bays.size - 1]))
+  var numbers = List<Text>()
+  for index, cover in covers {
+    if cover.shares_a_cell(cells_of(pile)) { numbers.push("{index + 1}") }
+  }
+
+  var text = if pile[0].level > 81 { "Deck stack, " } else { "Hold stack, " }
+  text.add(if first == last { "bay {first}" } else { "bays {first}-{last}" })
+  text.add(
+    " row {model.rows[pile[0].cells[0].row]}, {if pile[0].level > 81 { "on" } else { "under" }} "
+  )
+  text.add(["no cover", "cover ", "covers "][min(numbers.size, 2)] + numbers.join(", ") + "\n")
+  text + pile.map(box => "  {box.name}\n").join("")
+}
+
+fn expect_shown_as_modeled(stowage: Stowage) {
+  modeled = Model(stowage)
+  boxes = modeled.things.filter(thing => thing.call is not none)
+  covers = modeled.things.filter(thing => thing.call is none)
+  piles = piles_of(boxes)
+  var text = "Sketch: {boxes.size.with_noun("box", "boxes")}"
+  text.add(" in {cells_of(boxes).size.with_noun("slot", "slots")}")
+  text.add(" and {piles.size.with_noun("stack", "stacks")}\n")
+  for cover in covers {
+    touching = boxes.filter(box => box.shares_a_cell(cover.cells))
+    above = touching.count(box => box.level > 81)
+    text.add("Cover{cover.name.trim_prefix("cover")}: {above.with_noun("box", "boxes")} on it, ")
+    text.add("{touching.size - above} under it\n")
+  }
+
+  for pile in piles { text.add("\n{pile_text(pile, covers)}") }
+  expect show(modeled.plan()) == text
+}
+
+test "the whole text is the model's" (stowage: Stowage) { expect_shown_as_modeled(stowage) }
+
+test "the whole text is the model's on a crowded ship" (seed: u64) {
+  expect_shown_as_modeled(crowded(seed))
 }
