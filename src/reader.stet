@@ -40,6 +40,15 @@ const slot_size = 10
 const checksum_size = 4
 
 pub fn read(file: [u8]) -> Plan {
+  // No cover or slot is dropped, and a file with the wrong checksum is refused.
+  claim if succeeds {
+    result.covers.size == file[6] and result.slots.size == file.load_be32(7)
+  }
+
+  claim if succeeds {
+    file.load_be32(file.size - 4) == crc.crc32(0, file[..file.size - 4])
+  }
+
   if file.size < header_size or not file.starts_with("BAYP") { fail Damage.not_a_plan }
   if file[4] != 1 { fail Damage.unknown_version(file[4]) }
 
@@ -95,8 +104,13 @@ fn read_slots(records: [u8], port_count: Int) -> Map<Address, Cargo> {
     every _, cargo in result { cargo.call < port_count }
   }
 
+  claim if succeeds { result.size == records.size / slot_size }
+
   var slots = Map<Address, Cargo>(), previous: Address? = none
   for index in 0..records.size / slot_size {
+    invariant slots.size == index
+    invariant every filled, _ in slots { previous is some(latest) and filled <= latest }
+
     record = records[index * slot_size..(index + 1) * slot_size]
     (address, cargo) = read_slot(record) else fail Damage.bad_slot(index + 1)
     if cargo.call >= port_count { fail Damage.bad_slot(index + 1) }
