@@ -1,3 +1,4 @@
+import ./model { Model, crowded }
 import ./samples { AnyPlan, small_plan }
 
 // The differences between the sample and its listing after an edit.
@@ -30,4 +31,33 @@ test "the ship, the voyage and the covers are compared" {
 test "plans differ just when they aren't equal" (first: AnyPlan, second: AnyPlan) {
   expect differences(first.plan(), first.plan()).is_empty()
   expect differences(first.plan(), second.plan()).is_empty() == (first.plan() == second.plan())
+}
+
+// Two generated plans differ in so much that they can't show that each difference is noticed.
+test "a change to any one slot or cover of a crowded plan is found, from either side" {
+  whole = Model(crowded(1)).plan()
+  expect whole.covers.size >= 4 and whole.slots.size >= 50
+  for address, cargo in whole.slots {
+    var emptied = whole.slots, renumbered = whole.slots
+    _ = emptied.swap_remove(address)
+    renumbered[address] = plan.Cargo { ..cargo, number: "ZZZZ9999999" }
+    for slots in [emptied, renumbered] {
+      expect_one_difference(whole, Plan { ..whole, slots }, "slot {address}:")
+    }
+  }
+
+  for index, cover in whole.covers {
+    var covers = copy whole.covers[..]
+    covers[index] = plan.Cover { ..cover, right_row: 99 }
+    expect_one_difference(whole, Plan { ..whole, covers }, "cover {index + 1}:")
+  }
+
+  fewer = Plan { ..whole, covers: copy whole.covers[..whole.covers.size - 1] }
+  expect_one_difference(whole, fewer, "cover {whole.covers.size}:")
+}
+
+fn expect_one_difference(first: Plan, second: Plan, subject: Str) {
+  for lines in [differences(first, second), differences(second, first)] {
+    expect lines.size == 1 and lines[0].starts_with(subject)
+  }
 }
