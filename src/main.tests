@@ -176,6 +176,19 @@ test "a crane can follow what the command prints for a packed plan" with scenari
   })
 }
 
+test "slots, stacks and the report cover the whole of a crowded plan" with scenarios {
+  whole = Model(crowded(u64(each(0..12)))).plan()
+  with_tool(() => {
+    write_file("model.txt", listing.show(whole))
+    _ = run_command("pack model.txt --out model.bay")
+    expect listing.parse(run_command("slots model.bay").stdout) == whole
+    ran = run_command("stacks model.bay")
+    expect ran.stdout == stacks.show(whole)
+    expect ran.stderr.lines().map(line => "{line}").sorted()
+      == problems.find(whole).map(problem => "bayplan: model.bay: {problem}").sorted()
+  })
+}
+
 // This has a fault of each kind.
 const flawed_listing = small_listing + """
   010086 MSKU7654321 short NLRTM
