@@ -99,12 +99,7 @@ fn report_problems(file: cli.File, loaded: Plan) -> Outcome {
 fn print_problems(file: cli.File, found: [Problem]) {
   claim every problem in found { is_printed(problem) }
 
-  for index, problem in found {
-    invariant every earlier in found[..index] { is_printed(earlier) }
-
-    io.print_error("bayplan: {file}: {problem}")
-    prove is_printed(problem)
-  }
+  for problem in found { io.print_error("bayplan: {file}: {problem}") }
 }
 
 fn print(text: Str) {

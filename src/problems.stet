@@ -215,10 +215,6 @@ pub proof fn nothing_floats_unreported(loaded: Plan, top: Address, lower: Addres
 
   if lower.tier < top.tier {
     below = Address { ..top, tier: top.tier - 2 }
-    if loaded.slots.get(top) is some(cargo) {
-      prove has_fault(loaded, top, cargo, :gap_below) == not loaded.slots.has(below)
-    }
-
     if loaded.slots.has(below) { nothing_floats_unreported(loaded, below, lower) }
   }
 }

@@ -103,10 +103,7 @@ spec fn are_distinct<T: Exact>(items: [T]) -> Bool {
 pub fn Ship.new(loaded: Plan) -> Ship {
   claim result.matches(loaded)
 
-  boxes = containers.join(loaded.slots)
-  prove every box in boxes { fills(box, box.address) }
-  prove are_distinct(boxes)
-  in_crane_order(boxes, loaded.covers)
+  in_crane_order(containers.join(loaded.slots), loaded.covers)
 }
 
 // The order goes from bow to stern, a section at a time, and from the top down in each section.

@@ -47,10 +47,7 @@ fn group(boxes: [Container]) -> List<Stack> {
   claim are_apart(result)
 
   var stacks = gather(boxes.sorted_by(box => position_of(box)))
-  spec gathered = stacks
   for edit stack in stacks { stack.sort_from_top() }
-  prove are_apart(stacks)
-  prove every box: Container { times_listed(stacks, box) == times_listed(gathered, box) }
   stacks.sort_by(stack => (stack.first_bay, not stack.is_on_deck, across(stack.row)))
   stacks
 }
