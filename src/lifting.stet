@@ -1,7 +1,7 @@
 // Works out what has to be lifted at a port.
 part safety
 
-import ./containers { is_joined_aft, is_joined_fore, toward_bow, toward_stern }
+import ./containers { are_halves, is_joined_aft, is_joined_fore, toward_bow, toward_stern }
 import ./plan { Address, Bay, Plan, Row, lies_across }
 import ./ship { Area, Piece, Ship, blocks }
 

@@ -44,6 +44,24 @@ pub proof fn all_cargo_is_reached(loaded: Plan, vessel: Ship, call: Size, slot: 
   }
 }
 
+// A lift that takes one half takes the other, and no second lift takes either.
+pub proof fn a_long_box_is_one_lift(
+  loaded: Plan,
+  vessel: Ship,
+  call: Size,
+  fore: Address,
+  aft: Address,
+) {
+  require vessel.matches(loaded), are_halves(loaded.slots, fore, aft)
+  claim if lifts_at(vessel, call) returns lifts {
+    every step, lift in lifts {
+      piece = vessel.pieces[lift]
+      piece.is_in_slot(fore) == piece.is_in_slot(aft)
+        and not (piece.is_in_slot(fore) and empties(vessel, lifts[..step], fore))
+    }
+  }
+}
+
 pub proof fn no_box_is_lifted_from_under_another(
   loaded: Plan,
   vessel: Ship,
