@@ -29,9 +29,16 @@ test "$("$PROGRAM" compare largest.bay)" = 'The readers agree on 245,000 filled 
 "$PROGRAM" stacks largest.bay > stacks.txt
 test "$(head -n 1 stacks.txt)" = 'Largest: 172,500 boxes in 245,000 slots and 5,000 stacks'
 
+# Every box and stack is shown, and every cover: each has 200 stacks, and each stack 10 or 11 covers.
+test "$(grep -c '^  .* BIGU' stacks.txt)" = 172500
+test "$(grep -c '^Cover .*: 900 boxes on it, 6,000 under it$' stacks.txt)" = 255
+test "$(grep -cE '^(Deck|Hold) stack, .* covers [0-9]+(, [0-9]+){9,10}$' stacks.txt)" = 5000
+test "$(grep -c '^[DH].* stack, bays 17-19 .*, 255$' stacks.txt)" = 200
+
 for port in P0 P127 P254; do
   "$PROGRAM" lifts largest.bay --port $port > lifts.txt
   test "$(grep -c '\. discharge ' lifts.txt)" = "$(grep -cE " (short|fore) $port\$" largest.txt)"
+  awk 'NR > 1 && $1 != (NR - 1) "." { exit 1 }' lifts.txt
 done
 
 # With every aft half taken out, each fore half is reported.
