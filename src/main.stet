@@ -151,7 +151,9 @@ fn print_lifts(file: cli.File, only_port: Text?) -> Outcome {
   }
 
   // Those lists are all that's printed, and none is left out.
+  claim never uses Stdout except [print]
   claim before print(text) { text == "\n" or last work_list.show returned text }
+  claim if succeeds { read_plan(file) returned _ }
   claim if succeeds {
     after read_plan(_) returned whole {
       every call, name in whole.voyage {
@@ -244,6 +246,7 @@ fn run(command: Command) -> Outcome {
 
   // Nor does it end without reporting them, even if it fails.
   claim are_all_plans_reported()
+  claim if succeeds { report_problems returned _ }
 
   // A plan with problems never passes as sound, and a sound one is never called flawed.
   claim if succeeds and result == :sound { not was_a_problem_found() }
