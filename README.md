@@ -54,22 +54,51 @@ name a long box by the even bay between its halves. From left to right, rows go 
 and its leftmost and rightmost rows.
 
 ## What's proved
-- Every filled slot belongs to exactly one box. Two slots are one box just when they hold matching
-  halves, and a port's list never lifts a box twice.
+The proofs begin at the plan that a reader returns. That it's what the file holds is only tested.
+
+**Boxes.** Every filled slot belongs to exactly one box, and two slots are one box just when they hold
+matching halves.
+
+**Problems.**
+- Every unmatched half is found, and so is every unsupported box: one over an empty slot, one with an
+  end on the middle of a long box, and one over a loaded hold with no cover. So are halves that name
+  different ports, and at least one of any two boxes that share a number. No report is false.
+- In a plan with no problems, no box has an empty slot between it and the hold's floor or the deck.
+- Each problem is passed to standard error before a command prints its result or saves a file, and
+  even if the command then fails. A command never counts a plan with problems as sound. If both
+  readers accept a file and `compare` finds that they differ, this is about the new reader's plan.
+
+**Lifts.** src/safety.stet states the first three of these in terms of the plan's own slots.
 - A list lifts a box only after all that's on board above it, which includes any cover over it. It
   opens a cover only after every box that stands on it has been lifted.
 - A list has all of its port's cargo, and nothing else but what's above another of its lifts. An
   unmatched half counts as a long box for this.
-- Every unmatched half is found, and so is every box with an empty slot under either end. No command
-  prints its result or saves a file before it has run the step that reports problems.
-- No file can crash the new reader.
+- A long box is one lift, and a list never lifts a box twice, or one that left at an earlier port.
+- `lifts` makes its lists from all the boxes and covers of the plan that it read. Unless it fails, it
+  prints one for every port that was asked for. Each lift has a line with its number, and a box's
+  action is to discharge it just when it's due.
+
+**Stacks.** Each box is put in exactly one stack. A stack's bays are just those that its boxes tie
+together, and no two stacks overlap. A cover is taken to meet a box or a stack just when it lies
+across one of its slots.
+
+**The new reader.** No file can crash it. It refuses a wrong checksum, and a plan that it returns has
+as many slots and covers as the file's header says.
 
 ## What's only tested
-- That the new reader agrees with the C one: on generated plans, and on every value of every byte of
-  a small file, with its checksum mended. Nothing is proved about the C code, but what it returns is
-  checked against the layout's limits on every call.
-- Finding the other problems, which NOTES.md lists, and printing any of them.
-- Turning the lists into text. A model crane follows the printed lists on generated ships.
-- Listings, stacks and comparisons, and that `pack` leaves the old file or the new one if it's cut off.
-- The largest plan, of 245,000 slots. Each command takes under a second on it, except that the lists
-  for all 255 ports take a few seconds.
+- That the new reader agrees with the C one: on generated plans, on every value of every byte of a
+  small file, and on crowded plans with a byte changed or records swapped, each with its checksum
+  mended. Nothing is proved about the C code, but what it returns is checked against the layout's
+  limits on every call.
+- The words that name a problem, a box, a cover or an action, and the number of each exit code.
+- A list's heading, its order from bow to stern, and that its text has its lines in order and no
+  others. A model crane follows the printed lists on generated ships, which have unmatched halves,
+  gaps and up to 12 covers. It also follows what the command prints for 12 such ships.
+- The order, counts and text of `stacks`, which is compared whole with a plain model's.
+- Listings and comparisons, and that `pack` leaves the old file or the new one if it's cut off.
+- The largest plan, of 245,000 slots. Timed by hand, each command takes under a second on it, except
+  that the lists for all 255 ports take a few seconds.
+
+Only the reader is proved not to crash. Elsewhere, a bad index or an overflow that the compiler can't
+rule out is checked at run time, and would stop the command. If standard error can't be written, the
+problems are lost, but the exit code still isn't 0.
