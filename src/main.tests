@@ -59,6 +59,19 @@ test "a file that's missing or isn't a plan is refused" with scenarios {
   })
 }
 
+test "an option that's given twice is refused, and nothing is printed or saved" with scenarios {
+  (command, option) = each(
+    ("lifts small.bay --port NLRTM --port DEHAM", "--port"),
+    ("compare small.bay --against small.txt --against small.bay", "--against"),
+    ("pack small.txt --out one.bay --out two.bay", "--out"),
+  )
+
+  with_tool(() => {
+    expect run_command(command) == refusal("{option} was given twice (see --help)")
+    expect read_file_bytes("one.bay") is none and read_file_bytes("two.bay") is none
+  })
+}
+
 test "compare says that the readers agree, or that both refuse" with scenarios {
   with_tool(() => {
     expect run_command("compare small.bay")
