@@ -39,4 +39,5 @@
   in one section if a cover or a long box ties them together. Putting boxes back isn't listed.
 - A stack is the boxes of one row, on deck or in the hold, in a bay or in bays that long boxes tie.
 - A voyage names each port once, so a second call needs its own name, such as NLRTM2.
+- An option that's given twice is refused, so `lifts` lists one port or all of them.
 - A damaged file is refused whole. `pack` replaces its output file, unless that's the listing itself.

@@ -266,7 +266,7 @@ fn run(command: Command) -> Outcome {
 }
 
 fn main() -> u8 {
-  options = cli.read<Options>("bayplan") catch e { return cli.report(e) }
+  options = cli.read<Options>("bayplan", reject_repeats: true) catch e { return cli.report(e) }
   outcome = run(options.command) catch failure {
     io.print_error("bayplan: {failure.message}")
     failure.outcome
