@@ -53,5 +53,15 @@ head -c 100 petrel.bay > cut.bay
 expect_exit 2 slots cut.bay
 expect_text err 'cut short'
 
+# No command reads to the end of something that's far too large to be a plan.
+for command in slots stacks lifts compare 'compare --against petrel.bay' 'compare petrel.bay --against'; do
+  { head -c 20000000 /dev/zero 2> /dev/null && touch all_read; } | expect_exit 2 $command /dev/stdin
+  if [ -e all_read ]; then
+    echo "$command: read all 20 MB"
+    exit 1
+  fi
+  expect_text err 'too large to be a plan file'
+done
+
 expect_exit 0 --help
 expect_text out usage
