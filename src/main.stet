@@ -252,6 +252,9 @@ fn run(command: Command) -> Outcome {
   claim if succeeds and result == :sound { not was_a_problem_found() }
   claim if succeeds and result == :flawed { was_a_problem_found() }
 
+  // Only a listing can be of any size. No more of another file is read than a plan can fill.
+  claim before io.read(_, limit) { command is :pack(_, _) or limit == reader.max_file_size }
+
   match command {
     :pack(source, options) => pack(source, options.out)
     :slots(file) => print_plan(file, listing.show)

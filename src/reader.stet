@@ -39,6 +39,15 @@ const cover_size = 4
 const slot_size = 10
 const checksum_size = 4
 
+// A file names each slot at most once, and a ship has 50 bays, 100 rows and 49 tiers.
+const max_slots = 50 * 100 * 49
+
+pub const max_file_size = header_size
+  + plan.max_ports * port_size
+  + plan.max_covers * cover_size
+  + max_slots * slot_size
+  + checksum_size
+
 pub fn read(file: [u8]) -> Plan {
   // No cover or slot is dropped, and a file with the wrong checksum is refused.
   claim if succeeds {
