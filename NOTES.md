@@ -40,4 +40,6 @@
 - A stack is the boxes of one row, on deck or in the hold, in a bay or in bays that long boxes tie.
 - A voyage names each port once, so a second call needs its own name, such as NLRTM2.
 - An option that's given twice is refused, so `lifts` lists one port or all of them.
+- A file that's larger than any plan, which is about 2.5 MB, is refused before either reader sees it.
+  A listing can be of any size.
 - A damaged file is refused whole. `pack` replaces its output file, unless that's the listing itself.

@@ -50,8 +50,11 @@ data Failure { outcome: Outcome, message: Text }
 
 fn bad_input(take message: Text) -> Failure { Failure { outcome: :bad_input, message } }
 
-fn read_file(file: cli.File) -> List<u8> {
-  io.read(file.path()) catch e { fail bad_input(e.unquoted()) }
+fn read_plan_bytes(file: cli.File) -> List<u8> {
+  io.read(file.path(), reader.max_file_size) catch e {
+    if e.reason is :too_large { fail bad_input("{file}: it's too large to be a plan file") }
+    fail bad_input(e.unquoted())
+  }
 }
 
 fn read_plan(file: cli.File) -> Plan {
@@ -62,7 +65,7 @@ fn read_plan(file: cli.File) -> Plan {
     }
   }
 
-  bytes = read_file(file)
+  bytes = read_plan_bytes(file)
   reader.read(bytes) catch damage { fail bad_input("{file}: {damage}") }
 }
 
@@ -111,7 +114,7 @@ fn print(text: Str) {
 }
 
 fn pack(source: cli.File, out: cli.File) -> Outcome {
-  bytes = read_file(source)
+  bytes = io.read(source.path()) catch e { fail bad_input(e.unquoted()) }
   text = bytes.utf8() else fail bad_input("{source}: it isn't UTF-8 text")
   loaded = listing.parse(text) catch e {
     fail bad_input("{source}: line {e.number}: {e.mistake.message}")
@@ -184,7 +187,7 @@ fn print_lifts(file: cli.File, only_port: Text?) -> Outcome {
 }
 
 fn compare_readers(file: cli.File) -> Outcome {
-  bytes = read_file(file)
+  bytes = read_plan_bytes(file)
   match (read_with_c(bytes), read_with_stet(bytes)) {
     (:accepted(first), :accepted(second)) => {
       outcome = report_problems(file, second)
@@ -197,7 +200,7 @@ fn compare_readers(file: cli.File) -> Outcome {
 }
 
 fn compare_files(file: cli.File, other: cli.File) -> Outcome {
-  bytes = read_file(file)
+  bytes = read_plan_bytes(file)
   first = Legacy.read(bytes) catch e { fail bad_input("{file}: {e.message}") }
   first_outcome = report_problems(file, first)
   second = read_plan(other)

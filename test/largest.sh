@@ -26,6 +26,14 @@ awk 'BEGIN {
 "$PROGRAM" slots largest.bay > listing.txt
 test "$(sort listing.txt | cksum)" = "$(sort largest.txt | cksum)"
 test "$("$PROGRAM" compare largest.bay)" = 'The readers agree on 245,000 filled slots.'
+
+# One byte more is too large.
+{ cat largest.bay; echo; } > larger.bay
+code=0
+"$PROGRAM" slots larger.bay 2> refusal.txt || code=$?
+test $code = 2
+test "$(cat refusal.txt)" = "bayplan: larger.bay: it's too large to be a plan file"
+
 "$PROGRAM" stacks largest.bay > stacks.txt
 test "$(head -n 1 stacks.txt)" = 'Largest: 172,500 boxes in 245,000 slots and 5,000 stacks'
 
