@@ -54,12 +54,13 @@ name a long box by the even bay between its halves. From left to right, rows go 
 and its leftmost and rightmost rows.
 
 ## What's proved
-The proofs begin at the plan that a reader returns. That it's what the file holds is only tested.
+The proofs begin at the plan that a reader returns. That it's what the file holds is only tested, and
+so are reading the command line and turning a command's outcome into its exit code.
 
 **Boxes.** Every filled slot belongs to exactly one box, and two slots are one box just when they hold
 matching halves.
 
-**Problems.**
+**Problems.** These are about the ship as the plan loads it, and not as it is after a port's lifts.
 - Every unmatched half is found, and so is every unsupported box: one over an empty slot, one with an
   end on the middle of a long box, and one over a loaded hold with no cover. So are halves that name
   different ports, and at least one of any two boxes that share a number. No report is false.
@@ -83,7 +84,8 @@ together, and no two stacks overlap. A cover is taken to meet a box or a stack j
 across one of its slots.
 
 **The new reader.** No file can crash it. It refuses a wrong checksum, and a plan that it returns has
-as many slots and covers as the file's header says.
+as many slots and covers as the file's header says. Every file but a listing is read with a limit on
+its size. That the largest plan fits the limit is only tested.
 
 ## What's only tested
 - That the new reader agrees with the C one: on generated plans, on every value of every byte of a
@@ -95,7 +97,9 @@ as many slots and covers as the file's header says.
   others. A model crane follows the printed lists on generated ships, which have unmatched halves,
   gaps and up to 12 covers. It also follows what the command prints for 12 such ships.
 - The order, counts and text of `stacks`, which is compared whole with a plain model's.
-- Listings and comparisons, and that `pack` leaves the old file or the new one if it's cut off.
+- Listings and comparisons.
+- That `pack` saves the whole of its listing, never overwrites that listing, and leaves the old file
+  or the new one if it's cut off.
 - The largest plan, of 245,000 slots. Timed by hand, each command takes under a second on it, except
   that the lists for all 255 ports take a few seconds.
 
