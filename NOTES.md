@@ -7,6 +7,16 @@
 - **Where does a box go after it's lifted aside?** We assume that it goes back into its own stack, in
   the same order, and that nothing new is loaded. So it can be in the way again at a later port, and
   every list names it by the slot that it has in the plan, even if it now stands lower.
+- **Should a list warn when a long box can't go back level?** If it stood on two short boxes and only
+  one is discharged, one end has nothing under it. That happens to 020004 at NLRTM in
+  samples/petrel.txt. We report nothing, and the later lists still take it to be in its stack, so
+  they're wrong about it if it was stowed elsewhere.
+- **Should covers that overlap be reported?** They aren't, though real ones can't overlap, so it's
+  likely a slip in the plan. One is opened without clearing or opening the other, and a cover that's
+  listed twice is opened twice.
+- **Should a deck box with no cover under it always be reported?** It's reported only if there's cargo
+  straight below, since a file doesn't say where the deck is solid. So a box over an empty part of an
+  open hold passes as sound.
 - **Should a plan with problems get lifting lists at all?** It does, after its problems are reported,
   and the command exits with 1. The lists can't allow for a box that the file leaves out.
 - **Is a short box on top of a long one supported?** We say no, since a long box has no corner posts
@@ -43,3 +53,5 @@
 - A file that's larger than any plan, which is about 2.5 MB, is refused before either reader sees it.
   A listing can be of any size.
 - A damaged file is refused whole. `pack` replaces its output file, unless that's the listing itself.
+- `pack` can write to /dev/stdout, but refuses any other pipe, and exits with 3.
+- A listing has no end mark, so one that's cut short between lines is packed as a smaller plan.
