@@ -53,5 +53,5 @@
 - A file that's larger than any plan, which is about 2.5 MB, is refused before either reader sees it.
   A listing can be of any size.
 - A damaged file is refused whole. `pack` replaces its output file, unless that's the listing itself.
-- `pack` can write to /dev/stdout, but refuses any other pipe, and exits with 3.
+- `pack` can write to /dev/stdout, but refuses a named pipe or `>(command)`, and exits with 3.
 - A listing has no end mark, so one that's cut short between lines is packed as a smaller plan.
