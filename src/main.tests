@@ -137,7 +137,7 @@ const petrel_lifts = """
     1. discharge  020284 CMAU3000020 long for NLRTM
     2. lift aside 020282 CMAU3000014 long for DKAAR
     3. open       cover 1, bays 01-03 rows 02-00
-    4. lift aside 020004 HLXU2000017 long for DEHAM
+    4. lift aside 020004 HLXU2000017 long for DEHAM, needs a new slot
     5. discharge  010002 MSKU1000016 short for NLRTM
 
   DEHAM: 3 boxes to discharge, 2 to lift aside, 2 covers to open
@@ -174,6 +174,90 @@ test "lifts lists every port of the voyage, or one" with scenarios {
 
     expect run_command("lifts small.bay --port GBFXT")
       == refusal("small.bay: GBFXT isn't on the voyage, which is NLRTM DEHAM")
+  })
+}
+
+const tern_listing = """
+  ship Tern
+  voyage NLRTM DEHAM DKAAR
+  cover 01-03 02-01
+  010002 MSKU0000001 short NLRTM
+  030002 MSKU0000002 short DKAAR
+  010004 HLXU0000003 fore DEHAM
+  030004 HLXU0000003 aft DEHAM
+  010006 HLXU0000004 fore DKAAR
+  030006 HLXU0000004 aft DKAAR
+  010082 HLXU0000005 fore DKAAR
+  030082 HLXU0000005 aft DKAAR
+
+  """
+
+test "every long box over an uneven stack is marked, and afresh at each port" with scenarios {
+  with_tool(() => {
+    write_file("p.txt", tern_listing)
+    expect run_command("pack p.txt --out p.bay") == CommandResult {}
+    expect run_command("lifts p.bay") == CommandResult {
+      stdout: """
+        NLRTM: 1 box to discharge, 3 to lift aside, 1 cover to open
+          1. lift aside 020082 HLXU0000005 long for DKAAR
+          2. open       cover 1, bays 01-03 rows 02-01
+          3. lift aside 020006 HLXU0000004 long for DKAAR, needs a new slot
+          4. lift aside 020004 HLXU0000003 long for DEHAM, needs a new slot
+          5. discharge  010002 MSKU0000001 short for NLRTM
+
+        DEHAM: 1 box to discharge, 2 to lift aside, 1 cover to open
+          1. lift aside 020082 HLXU0000005 long for DKAAR
+          2. open       cover 1, bays 01-03 rows 02-01
+          3. lift aside 020006 HLXU0000004 long for DKAAR, needs a new slot
+          4. discharge  020004 HLXU0000003 long for DEHAM
+
+        DKAAR: 3 boxes to discharge, 0 to lift aside, 1 cover to open
+          1. discharge  020082 HLXU0000005 long for DKAAR
+          2. open       cover 1, bays 01-03 rows 02-01
+          3. discharge  020006 HLXU0000004 long for DKAAR
+          4. discharge  030002 MSKU0000002 short for DKAAR
+
+        """,
+    }
+  })
+}
+
+const skua_listing = """
+  ship Skua
+  voyage NLRTM DEHAM DKAAR
+  cover 01-03 06-02
+  cover 01-03 00-05
+  cover 05-07 06-05
+  010182 MSKU0000001 short NLRTM
+  030182 MSKU0000002 short DKAAR
+  010184 MSKU0000003 short DKAAR
+  030184 MSKU0000004 short DEHAM
+  010186 HLXU0000005 fore DKAAR
+  030186 HLXU0000005 aft DKAAR
+  050182 MSKU0000006 short DKAAR
+  070182 MSKU0000007 short DEHAM
+  050184 MSKU0000008 short DKAAR
+  070184 MSKU0000009 short DKAAR
+  050186 HLXU0000010 fore DKAAR
+  070186 HLXU0000010 aft DKAAR
+
+  """
+
+test "a long box that goes back lower, but level, isn't marked" with scenarios {
+  with_tool(() => {
+    write_file("p.txt", skua_listing)
+    expect run_command("pack p.txt --out p.bay") == CommandResult {}
+    expect run_command("lifts p.bay --port DEHAM") == CommandResult {
+      stdout: """
+        DEHAM: 2 boxes to discharge, 3 to lift aside, 0 covers to open
+          1. lift aside 020186 HLXU0000005 long for DKAAR
+          2. discharge  030184 MSKU0000004 short for DEHAM
+          3. lift aside 060186 HLXU0000010 long for DKAAR, needs a new slot
+          4. lift aside 070184 MSKU0000009 short for DKAAR
+          5. discharge  070182 MSKU0000007 short for DEHAM
+
+        """,
+    }
   })
 }
 
