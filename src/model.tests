@@ -69,6 +69,27 @@ pub fn crowded(seed: u64) -> Stowage {
   Stowage { region: Region.all[rng.below(3)], panels, loads }
 }
 
+// Few crowded ships are free of problems, but these all are. Each stack has up to three tiers of
+// short boxes, and up to three long boxes on those.
+pub fn sound(seed: u64) -> Stowage {
+  var rng = random.new(seed), loads = List<Load>()
+  for row in 0..4 {
+    for is_on_deck in [false, true] {
+      first = rng.below(2)
+      for fore in [first, first + 2] {
+        shorts = List.filled_by(2 * rng.below(4), index => (fore + index % 2, Kind.short))
+        for (bay, kind) in shorts + List.filled(rng.below(4), (fore, Kind.long)) {
+          call = rng.below(3)
+          loads.push(Load { bay, row, is_on_deck, kind, gap: 0, call, aft_call: call })
+        }
+      }
+    }
+  }
+
+  panel = Panel { bay: 0, other_bay: 4, row: 0, other_row: 3 }
+  Stowage { region: Region.all[rng.below(3)], panels: [panel], loads }
+}
+
 // A box, or a cover, which has no `call`. `name` is the text by which the program names it. `room`
 // is its cells, and for an unmatched half, that of the missing one too.
 pub data Thing { name: Text, cells: List<Cell>, room: List<Cell>, level: Int, call: Int? }
@@ -78,6 +99,10 @@ fn Thing.is_over(self, other: Thing) -> Bool {
 }
 
 pub fn Thing.shares_a_cell(self, cells: [Cell]) -> Bool { @cells.any(cell => cells.has(cell)) }
+
+fn Thing.is_on_deck(self) -> Bool { @level >= 82 }
+
+fn Thing.is_due_after(self, call: Int) -> Bool { @call is some(due) and due > call }
 
 pub fn bay_text(bay: Int) -> Text { (2 * bay + 1).zero_pad(2) }
 
@@ -151,8 +176,23 @@ fn Model.section(self, thing: Thing) -> Int {
   bay
 }
 
+const mark = ", needs a new slot"
+
+// Whether it's a whole long box that stays, with more that stays under one end than the other.
+fn Model.is_marked(self, thing: Thing, call: Int) -> Bool {
+  [fore, aft] = thing.cells else return false
+  under = @things.filter(other => {
+    other.is_due_after(call)
+      and other.level < thing.level
+      and other.is_on_deck() == thing.is_on_deck()
+  })
+
+  thing.is_due_after(call)
+    and under.count(other => other.cells.has(fore)) != under.count(other => other.cells.has(aft))
+}
+
 // Sails the voyage. The crane has to be able to follow each list, deliver all the cargo and lift
-// nothing needlessly, and each line has to be numbered, worded and counted rightly.
+// nothing needlessly, and each line has to be numbered, worded, marked and counted rightly.
 pub fn Model.expect_crane_can_follow(self, lists: [Text]) {
   expect lists.size == ports.size
   var aboard = @things
@@ -160,8 +200,8 @@ pub fn Model.expect_crane_can_follow(self, lists: [Text]) {
     var lifted = List<Thing>()
     lines = list.lines()
     for step, line in lines[1..] {
-      found =
-        aboard.find_where(thing => line.ends_with(thing.name)) else panic("not on board: {line}")
+      found = aboard.find_where(thing => line.trim_suffix(mark).ends_with(thing.name))
+        else panic("not on board: {line}")
       thing = aboard.remove(found)
       expect not aboard.any(other => other.is_over(thing))
       action = if thing.call is none {
@@ -172,7 +212,8 @@ pub fn Model.expect_crane_can_follow(self, lists: [Text]) {
         "lift aside"
       }
 
-      expect line.trim_start() == "{step + 1}. {action} {thing.name}"
+      ending = if @is_marked(thing, call) { mark } else { "" }
+      expect line.trim_start() == "{step + 1}. {action} {thing.name}{ending}"
       expect line.find('.') == "{lines.size - 1}".size + 2
       lifted.push(thing)
     }
@@ -190,4 +231,19 @@ pub fn Model.expect_crane_can_follow(self, lists: [Text]) {
   }
 
   expect aboard.all(thing => thing.call is none)
+}
+
+// Stows the boxes that stay after a port again, from the bottom up, and leaves out any that would
+// tilt. Of the boxes in the port's list, just those have to be marked. The ship has to be sound.
+pub fn Model.expect_tilting_boxes_are_marked(self, call: Int, list: Str) {
+  var heights = Map<(Cell, Bool), Int>()
+  for box in @things.filter(thing => thing.is_due_after(call)).sorted_by(thing => thing.level) {
+    piles = box.cells.map(cell => (cell, box.is_on_deck()))
+    ends = piles.map(pile => heights.get(pile) else 0)
+    is_level = ends.min() == ends.max()
+    if list.contains(box.name) { expect list.contains(box.name + mark) == not is_level }
+    if is_level {
+      for pile in piles { heights.increment(pile) }
+    }
+  }
 }
