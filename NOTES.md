@@ -4,13 +4,6 @@
 - **Is this the layout of the inherited files?** SPEC.md gives none, so the C module defines one
   (legacy/bayfile.h). Slots are numbered bay-row-tier, and every stack starts at tier 02 in the hold
   or tier 82 on deck. A hold whose floor steps up at the sides has to be numbered from its own floor.
-- **Where does a box go after it's lifted aside?** We assume that it goes back into its own stack, in
-  the same order, and that nothing new is loaded. So it can be in the way again at a later port, and
-  every list names it by the slot that it has in the plan, even if it now stands lower.
-- **Should a list warn when a long box can't go back level?** If it stood on two short boxes and only
-  one is discharged, one end has nothing under it. That happens to 020004 at NLRTM in
-  samples/petrel.txt. We report nothing, and the later lists still take it to be in its stack, so
-  they're wrong about it if it was stowed elsewhere.
 - **Should covers that overlap be reported?** They aren't, though real ones can't overlap, so it's
   likely a slip in the plan. One is opened without clearing or opening the other, and a cover that's
   listed twice is opened twice.
@@ -29,6 +22,8 @@
 3. A port's list reaches all of its cargo, and moves nothing that isn't in the way.
 4. Unmatched halves and unsupported boxes are always reported.
 5. The new reader finds in every slot what the C reader finds, and refuses the files that it refuses.
+6. In a plan with no problems, a long box that's lifted aside is marked exactly when the boxes that
+   stay under it would leave it uneven. The mark changes nothing else in a list.
 
 ## Other rules
 - Halves match if a fore half and an aft half have the same number, row and tier, and the aft one is
@@ -47,6 +42,12 @@
   overlap, both are opened for a box that's under both.
 - A list goes from bow to stern, a section at a time, and from the top down in each section. Bays are
   in one section if a cover or a long box ties them together. Putting boxes back isn't listed.
+- A box that's lifted aside is taken to go back into its own stack, in the same order, and nothing new
+  is loaded. So it can be in the way again, and keeps its name even if it now stands lower.
+- The mark `, needs a new slot` goes by the count of filled slots under each end whose boxes stay after
+  the port, including those that are lifted aside. So every long box lifted aside from an uneven stack
+  has it. In a plan with problems the rule is the same, and an unmatched half counts only in its own
+  slot. Short boxes, unmatched halves, covers and discharges are never marked.
 - A stack is the boxes of one row, on deck or in the hold, in a bay or in bays that long boxes tie.
 - A voyage names each port once, so a second call needs its own name, such as NLRTM2.
 - An option that's given twice is refused, so `lifts` lists one port or all of them.

@@ -21,8 +21,14 @@ The last of those prints:
       1. discharge  020284 CMAU3000020 long for NLRTM
       2. lift aside 020282 CMAU3000014 long for DKAAR
       3. open       cover 1, bays 01-03 rows 02-00
-      4. lift aside 020004 HLXU2000017 long for DEHAM
+      4. lift aside 020004 HLXU2000017 long for DEHAM, needs a new slot
       5. discharge  010002 MSKU1000016 short for NLRTM
+
+A whole long box that's lifted aside "needs a new slot" if it can't go back level, because more boxes
+stay on board under one of its ends than under the other. For a box on deck, only those on deck count.
+The mark isn't a problem of the plan, and doesn't change the exit code. A file can't say where the box
+went, so later lists still take it to be in its own stack, name it by its slot in the plan, and decide
+afresh whether to mark it.
 
 `compare PLAN --against OTHER` gives the new reader a second file, to show how two plans differ.
 

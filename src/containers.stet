@@ -18,6 +18,8 @@ pub fn Container.last_bay(self) -> Bay {
   if @shape == :long { @address.bay + 2 } else { @address.bay }
 }
 
+pub fn Container.last_slot(self) -> Address { Address { ..@address, bay: @last_bay() } }
+
 // As planners do, this names a long container by the even bay between its two slots.
 pub fn Container.describe(self, voyage: Voyage) -> Text {
   bay = (@address.bay + @last_bay()) / 2

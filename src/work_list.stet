@@ -2,6 +2,7 @@
 import ./lifting
 import ./listing
 import ./plan { Voyage }
+import ./restowing { Staying }
 import ./ship { Piece, Ship }
 
 table Action | label: Str {
@@ -27,13 +28,18 @@ fn describe(piece: Piece, voyage: Voyage) -> Text {
   }
 }
 
+fn mark(piece: Piece, staying: Staying) -> Str {
+  if staying.needs_new_slot(piece) { ", needs a new slot" } else { "" }
+}
+
 pub fn show(vessel: Ship, voyage: Voyage, call: Size) -> Text {
-  // Each lift has a line, with its place in the order and what to do with its piece.
-  claim if lifting.lifts_at(vessel, call) returns planned {
+  // Each lift has a line, with its place in the order, what to do with its piece and any mark.
+  claim if lifting.lifts_at(vessel, call) returns planned and Staying(vessel, call) returns kept {
     every step, lift in planned {
       piece = vessel.pieces[lift]
       number = "{step + 1}".pad_start("{planned.size}".size + 2)
-      result.contains("{number}. {action(piece, call).label} {describe(piece, voyage)}\n")
+      name = describe(piece, voyage)
+      result.contains("{number}. {action(piece, call).label} {name}{mark(piece, kept)}\n")
     }
   }
 
@@ -44,15 +50,18 @@ pub fn show(vessel: Ship, voyage: Voyage, call: Size) -> Text {
   covers = actions.count(each => each == :open).with_noun("cover", "covers")
   var text = "{voyage[call]}: {due} to discharge, {aside} to lift aside, {covers} to open\n"
   width = "{lifts.size}".size + 2
+  staying = Staying(vessel, call)
   for step, lift in lifts {
     invariant every done in 0..step {
       piece = vessel.pieces[lifts[done]]
       shown = "{done + 1}".pad_start(width)
-      text.contains("{shown}. {action(piece, call).label} {describe(piece, voyage)}\n")
+      name = describe(piece, voyage)
+      text.contains("{shown}. {action(piece, call).label} {name}{mark(piece, staying)}\n")
     }
 
     number = "{step + 1}".pad_start(width)
-    text.add("{number}. {actions[step].label} {describe(vessel.pieces[lift], voyage)}\n")
+    piece = vessel.pieces[lift]
+    text.add("{number}. {actions[step].label} {describe(piece, voyage)}{mark(piece, staying)}\n")
   }
 
   text
