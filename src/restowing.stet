@@ -1,14 +1,28 @@
 // Works out which long boxes can't go back level after they've been lifted aside.
-import ./plan { Address, first_deck_tier, first_hold_tier }
+import ./containers { toward_stern }
+import ./lifting { port_of }
+import ./plan { Address, Plan, first_deck_tier, first_hold_tier }
 import ./ship { Piece, Ship }
 
 // The slots whose boxes stay on board after a port, whether or not they're lifted aside there.
 // Bays and tiers go in twos, so they're halved to index it.
 pub type Staying { slots: [[[Bool; 50]; 100]; 50] = [[[false; 50]; 100]; 50] }
 
+spec fn stays_in(pieces: [Piece], call: Int, slot: Address) -> Bool {
+  any piece in pieces {
+    piece is :box(box) and box.call > call and piece.is_in_slot(slot)
+  }
+}
+
 pub fn Staying.new(vessel: Ship, call: Int) -> Staying {
+  claim every slot: Address { result.has(slot) == stays_in(vessel.pieces, call, slot) }
+
   var staying = Staying {}
-  for piece in vessel.pieces {
+  for index, piece in vessel.pieces {
+    invariant every slot: Address {
+      staying.has(slot) == stays_in(vessel.pieces[..index], call, slot)
+    }
+
     if piece is :box(box) and box.call > call {
       staying.add(box.address)
       staying.add(box.last_slot())
@@ -33,4 +47,52 @@ pub fn Staying.needs_new_slot(self, piece: Piece) -> Bool {
     and box.shape == :long
     and @has(box.address)
     and @count_under(box.address) != @count_under(box.last_slot())
+}
+
+// The rest says what the mark means for the plan's own slots.
+
+// The next slot down in the same stack.
+spec fn slot_below(slot: Address) -> Address? {
+  if slot.tier == 2 or slot.tier == 82 { none } else { Address { ..slot, tier: slot.tier - 2 } }
+}
+
+spec fn staying_under(loaded: Plan, call: Int, slot: Address) -> Int {
+  decreases slot.tier
+
+  below = slot_below(slot) else return 0
+  staying_under(loaded, call, below) + Int(port_of(loaded, below) > call)
+}
+
+proof fn counts_are_the_plans(loaded: Plan, call: Size, staying: Staying, slot: Address) {
+  require every other: Address { staying.has(other) == (port_of(loaded, other) > call) }
+  claim staying.count_under(slot) == staying_under(loaded, call, slot)
+  decreases slot.tier
+
+  if slot_below(slot) is some(below) {
+    counts_are_the_plans(loaded, call, staying, below)
+    prove staying.count_under(slot) == staying.count_under(below) + Int(staying.has(below))
+  }
+}
+
+// This holds for a plan with problems too.
+pub proof fn marks_follow_the_counts(loaded: Plan, vessel: Ship, call: Size, piece: Piece) {
+  require vessel.matches(loaded), vessel.pieces.has(piece)
+  claim Staying(vessel, call).needs_new_slot(piece)
+    == (piece is :box(box)
+      and box.shape == :long
+      and box.call > call
+      and staying_under(loaded, call, box.address)
+        != staying_under(loaded, call, toward_stern(box.address)))
+
+  staying = Staying(vessel, call)
+  prove every slot: Address { staying.has(slot) == (port_of(loaded, slot) > call) } by {
+    prove every other in vessel.pieces {
+      if other.is_in_slot(slot) { other is :box(box) and box.call == port_of(loaded, slot) }
+    }
+  }
+
+  if piece is :box(box) {
+    counts_are_the_plans(loaded, call, staying, box.address)
+    counts_are_the_plans(loaded, call, staying, box.last_slot())
+  }
 }

@@ -3,7 +3,7 @@
 part of lifting
 
 // The position in the voyage of the port where the box in this slot leaves the ship.
-spec fn port_of(loaded: Plan, slot: Address) -> Int {
+pub spec fn port_of(loaded: Plan, slot: Address) -> Int {
   cargo = loaded.slots.get(slot) else return -1
   if is_joined_fore(loaded.slots, slot) and loaded.slots.get(toward_stern(slot)) is some(aft) {
     min(cargo.call, aft.call)
