@@ -85,6 +85,12 @@ matching halves.
   prints one for every port that was asked for. Each lift has a line with its number, and a box's
   action is to discharge it just when it's due.
 
+**The mark.** src/restowing.stet states these in terms of the plan's own slots.
+- In any plan, just the whole long boxes that stay on board, with unequal counts under their ends, are
+  found to need a new slot.
+- In a plan with no problems, those are exactly the boxes that would tilt if the boxes that stay were
+  stowed again from the bottom up, leaving out any that tilt. Each port starts from the plan's stacks.
+
 **Stacks.** Each box is put in exactly one stack. A stack's bays are just those that its boxes tie
 together, and no two stacks overlap. A cover is taken to meet a box or a stack just when it lies
 across one of its slots.
@@ -99,6 +105,7 @@ its size. That the largest plan fits the limit is only tested.
   mended. Nothing is proved about the C code, but what it returns is checked against the layout's
   limits on every call.
 - The words that name a problem, a box, a cover or an action, and the number of each exit code.
+- The mark's words, and that they're printed for just the boxes that were found to need a new slot.
 - A list's heading, its order from bow to stern, and that its text has its lines in order and no
   others. A model crane follows the printed lists on generated ships, which have unmatched halves,
   gaps and up to 12 covers. It also follows what the command prints for 12 such ships.

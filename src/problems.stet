@@ -72,6 +72,12 @@ spec fn has_fault(loaded: Plan, slot: Address, cargo: Cargo, fault: Fault) -> Bo
   }
 }
 
+pub spec fn has_no_slot_faults(loaded: Plan) -> Bool {
+  every slot, cargo in loaded.slots {
+    every fault: Fault { not has_fault(loaded, slot, cargo, fault) }
+  }
+}
+
 // Whether a box with that number begins in the slot.
 spec fn begins_box(loaded: Plan, slot: Address, number: ContainerNumber) -> Bool {
   loaded.slots.get(slot) is some(cargo)
