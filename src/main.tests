@@ -296,10 +296,12 @@ const flawed_listing = small_listing + """
   110082 MSKU5555555 short NLRTM
   130002 MSKU3333333 aft NLRTM
   150002 MSKU5555555 short NLRTM
+  cover 03-05 01-03
   """
 
 fn flaws_in(file: Str) -> Text {
   """
+    bayplan: {file}: cover 2: it overlaps cover 1
     bayplan: {file}: slot 010086 MSKU7654321: unsupported: the slot below is empty
     bayplan: {file}: slot 050002 MSKU1111111: unmatched half: its aft half isn't in the next slot
     bayplan: {file}: slot 090002 MSKU2222222: unmatched half: its fore half isn't in the slot before
@@ -336,6 +338,66 @@ test "every command reports a plan's problems, and still does its job" with scen
     expect twice.exit_code == 1 and twice.stderr == flaws_in("bad.bay").repeat(2)
     expect run_command("compare bad.bay --against none.bay").stderr
       == flaws_in("bad.bay") + "bayplan: none.bay: no such file or folder\n"
+  })
+}
+
+const auk_listing = """
+  ship Auk
+  voyage NLRTM DEHAM
+  cover 01-03 02-01
+  cover 01-03 02-01
+  010002 MSKU0000001 fore DEHAM
+  030002 MSKU0000002 short NLRTM
+  010004 HLXU0000003 fore DEHAM
+  030004 HLXU0000003 aft DEHAM
+
+  """
+
+test "a cover that's listed twice is reported, and still opened twice" with scenarios {
+  flaws = """
+    bayplan: p.txt: cover 2: it overlaps cover 1
+    bayplan: p.txt: slot 010002 MSKU0000001: unmatched half: its aft half isn't in the next slot
+
+    """
+
+  with_tool(() => {
+    write_file("p.txt", auk_listing)
+    expect run_command("pack p.txt --out p.bay") == CommandResult { exit_code: 1, stderr: flaws }
+    expect run_command("lifts p.bay --port NLRTM") == CommandResult {
+      exit_code: 1,
+      stdout: """
+        NLRTM: 1 box to discharge, 1 to lift aside, 2 covers to open
+          1. open       cover 1, bays 01-03 rows 02-01
+          2. open       cover 2, bays 01-03 rows 02-01
+          3. lift aside 020004 HLXU0000003 long for DEHAM, needs a new slot
+          4. discharge  030002 MSKU0000002 short for NLRTM
+
+        """,
+      stderr: flaws.replace("p.txt", "p.bay"),
+    }
+  })
+}
+
+const gull_listing = """
+  ship Gull
+  voyage NLRTM
+  cover 09-11 04-03
+  cover 01-03 04-00
+  cover 05-07 03-05
+  cover 03-05 00-03
+
+  """
+
+test "covers that overlap are a problem even on an empty ship" with scenarios {
+  with_tool(() => {
+    write_file("p.txt", gull_listing)
+    expect run_command("pack p.txt --out p.bay")
+      == CommandResult { exit_code: 1, stderr: "bayplan: p.txt: cover 4: it overlaps cover 2\n" }
+    expect run_command("slots p.bay") == CommandResult {
+      exit_code: 1,
+      stdout: gull_listing,
+      stderr: "bayplan: p.bay: cover 4: it overlaps cover 2\n",
+    }
   })
 }
 
