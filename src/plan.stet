@@ -65,6 +65,12 @@ pub fn Cover.spans(self, bay: Bay, row: Row) -> Bool {
   @first_bay <= bay <= @last_bay and across(@left_row) <= across(row) <= across(@right_row)
 }
 
+pub spec fn lie_across_one_place(a: Cover, b: Cover) -> Bool {
+  any bay: Bay {
+    any row: Row { lies_across(a, bay, row) and lies_across(b, bay, row) }
+  }
+}
+
 pub const max_ports = 255
 pub const max_covers = 255
 

@@ -1,7 +1,7 @@
 // Finds what's wrong with the stowage that a plan records.
 import ./containers { is_joined_aft, is_joined_fore, toward_stern }
 import ./plan { Address, Cargo, ContainerNumber, Part, Plan }
-import ./plan { first_deck_tier, first_hold_tier, lies_across }
+import ./plan { first_deck_tier, first_hold_tier, lie_across_one_place, lies_across }
 
 pub table Fault   | message: Str {
   no_aft_half     | "unmatched half: its aft half isn't in the next slot"
@@ -98,6 +98,13 @@ spec fn is_true_of(loaded: Plan, problem: Problem) -> Bool {
 }
 
 pub fn find(loaded: Plan) -> List<Problem> {
+  // A plan whose covers overlap never passes as sound.
+  claim every i, first in loaded.covers {
+    every j, second in loaded.covers {
+      if i != j and lie_across_one_place(first, second) { not result.is_empty() }
+    }
+  }
+
   // Every fault of every slot is reported.
   claim every slot, cargo in loaded.slots {
     every fault: Fault {

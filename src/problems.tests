@@ -1,3 +1,4 @@
+import ./model { Model, crowded }
 import ./samples { sketch }
 
 fn found(lines: [Str]) -> List<Text> {
@@ -82,4 +83,20 @@ test "each further box with the same number is reported once, whatever its shape
 test "one slot can have several problems" {
   expect found(["010002 1 long A", "050004 1 fore A"])
     == ["050004 no_aft_half", "050004 gap_below", "050004 repeated_number"]
+}
+
+test "each cover that overlaps earlier ones names the first, ahead of the slots' problems" (
+  seed: u64,
+) {
+  modeled = Model(crowded(seed))
+  covers = modeled.things.filter(thing => thing.call is none)
+  var expected = List<Text>()
+  for index, cover in covers {
+    if covers[..index].find_where(other => other.shares_a_cell(cover.cells)) is some(first) {
+      expected.push("cover {index + 1}: it overlaps cover {first + 1}")
+    }
+  }
+
+  lines = find(modeled.plan()).map(problem => "{problem}")
+  expect lines == expected + lines.filter(line => line.starts_with("slot "))
 }
