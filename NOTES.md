@@ -4,9 +4,6 @@
 - **Is this the layout of the inherited files?** SPEC.md gives none, so the C module defines one
   (legacy/bayfile.h). Slots are numbered bay-row-tier, and every stack starts at tier 02 in the hold
   or tier 82 on deck. A hold whose floor steps up at the sides has to be numbered from its own floor.
-- **Should covers that overlap be reported?** They aren't, though real ones can't overlap, so it's
-  likely a slip in the plan. One is opened without clearing or opening the other, and a cover that's
-  listed twice is opened twice.
 - **Should a deck box with no cover under it always be reported?** It's reported only if there's cargo
   straight below, since a file doesn't say where the deck is solid. So a box over an empty part of an
   open hold passes as sound.
@@ -24,6 +21,7 @@
 5. The new reader finds in every slot what the C reader finds, and refuses the files that it refuses.
 6. In a plan with no problems, a long box that's lifted aside is marked exactly when the boxes that
    stay under it would leave it uneven. The mark changes nothing else in a list.
+7. A plan whose covers overlap never passes as sound, and no report of an overlap is false.
 
 ## Other rules
 - Halves match if a fore half and an aft half have the same number, row and tier, and the aft one is
@@ -40,6 +38,9 @@
 - A box blocks everything below it in its bays and row, even across a gap.
 - Covers are numbered from 1 in the file's order, and are all shut when the ship arrives. If two
   overlap, both are opened for a box that's under both.
+- Two covers overlap if both lie across some one bay and row. Each cover that overlaps an earlier one
+  gets one line, even with no cargo near it, which names the lowest-numbered cover that it overlaps.
+  These lines come in the covers' order, before that plan's slot problems.
 - A list goes from bow to stern, a section at a time, and from the top down in each section. Bays are
   in one section if a cover or a long box ties them together. Putting boxes back isn't listed.
 - A box that's lifted aside is taken to go back into its own stack, in the same order, and nothing new

@@ -32,8 +32,9 @@ afresh whether to mark it.
 
 `compare PLAN --against OTHER` gives the new reader a second file, to show how two plans differ.
 
-Every command first reports the plan's problems on standard error, such as unmatched halves and
-unsupported boxes, and then does its job. To mend a plan, edit what `slots` prints and pack it again.
+Every command first reports the plan's problems on standard error, such as covers that overlap,
+unmatched halves and unsupported boxes, and then does its job. To mend a plan, edit what `slots` prints
+and pack it again.
 
 | Exit code | Meaning |
 |-|-|
@@ -70,6 +71,9 @@ matching halves.
 - Every unmatched half is found, and so is every unsupported box: one over an empty slot, one with an
   end on the middle of a long box, and one over a loaded hold with no cover. So are halves that name
   different ports, and at least one of any two boxes that share a number. No report is false.
+- Each cover that overlaps an earlier one is found once, with the lowest-numbered cover that it
+  overlaps, and no other cover is. They're found in the covers' order, ahead of the slots' problems.
+  That they're printed in that order, and only once, is only tested.
 - In a plan with no problems, no box has an empty slot between it and the hold's floor or the deck.
 - Each problem is passed to standard error before a command prints its result or saves a file, and
   even if the command then fails. A command never counts a plan with problems as sound. If both

@@ -71,6 +71,15 @@ pub spec fn lie_across_one_place(a: Cover, b: Cover) -> Bool {
   }
 }
 
+pub fn Cover.overlaps(self, other: Cover) -> Bool {
+  claim result == lie_across_one_place(self, other)
+
+  // Where two covers overlap, they share this corner.
+  bay = max(@first_bay, other.first_bay)
+  row = if across(@left_row) > across(other.left_row) { @left_row } else { other.left_row }
+  @spans(bay, row) and other.spans(bay, row)
+}
+
 pub const max_ports = 255
 pub const max_covers = 255
 

@@ -1,6 +1,6 @@
 // Finds what's wrong with the stowage that a plan records.
 import ./containers { is_joined_aft, is_joined_fore, toward_stern }
-import ./plan { Address, Cargo, ContainerNumber, Part, Plan }
+import ./plan { Address, Cargo, ContainerNumber, Cover, Part, Plan }
 import ./plan { first_deck_tier, first_hold_tier, lie_across_one_place, lies_across }
 
 pub table Fault   | message: Str {
@@ -13,14 +13,28 @@ pub table Fault   | message: Str {
   repeated_number | "another box has the same number"
 }
 
-pub data Problem { address: Address, number: ContainerNumber, fault: Fault }
+// Covers are numbered from 1.
+pub type Problem = overlap(cover: Int, earlier: Int) | slot(Address, ContainerNumber, Fault)
 
 pub Problem is Shown {
-  fn text(self) -> Text { "slot {@address} {@number}: {@fault.message}" }
+  fn text(self) -> Text {
+    match self {
+      :overlap(cover, earlier) => "cover {cover}: it overlaps cover {earlier}"
+      :slot(address, number, fault) => "slot {address} {number}: {fault.message}"
+    }
+  }
 }
 
 spec fn is_reported(problems: [Problem], slot: Address, fault: Fault) -> Bool {
-  any problem in problems { problem.address == slot and problem.fault == fault }
+  any problem in problems {
+    problem is :slot(at, _, found) and at == slot and found == fault
+  }
+}
+
+spec fn overlap(covers: [Cover], number: Int, other: Int) -> Bool {
+  covers.get(number - 1) is some(first)
+    and covers.get(other - 1) is some(second)
+    and lie_across_one_place(first, second)
 }
 
 type End = bow | stern
@@ -86,15 +100,35 @@ spec fn begins_box(loaded: Plan, slot: Address, number: ContainerNumber) -> Bool
 }
 
 spec fn is_true_of(loaded: Plan, problem: Problem) -> Bool {
-  cargo = loaded.slots.get(problem.address) else return false
-  cargo.number == problem.number
-    and if problem.fault == :repeated_number {
-      begins_box(loaded, problem.address, cargo.number) and any other, _ in loaded.slots {
-        other != problem.address and begins_box(loaded, other, cargo.number)
-      }
-    } else {
-      has_fault(loaded, problem.address, cargo, problem.fault)
+  match problem {
+    :overlap(cover, earlier) => earlier < cover
+      and overlap(loaded.covers, cover, earlier)
+      and every lower in 1..earlier { not overlap(loaded.covers, cover, lower) }
+    :slot(address, number, :repeated_number) => begins_box(loaded, address, number)
+      and any other, _ in loaded.slots { other != address and begins_box(loaded, other, number) }
+    :slot(address, number, fault) => loaded.slots.get(address) is some(cargo)
+      and cargo.number == number
+      and has_fault(loaded, address, cargo, fault)
+  }
+}
+
+// Whether the covers' problems come first, in the covers' order, with at most one for each.
+spec fn are_covers_first(problems: [Problem]) -> Bool {
+  every index, problem in problems {
+    if problem is :overlap(cover, _) {
+      every before in 0..index { problems[before] is :overlap(other, _) and other < cover }
     }
+  }
+}
+
+spec fn are_overlaps_reported(covers: [Cover], problems: [Problem], up_to: Int) -> Bool {
+  every number in 1..=up_to {
+    every earlier in 1..number {
+      if overlap(covers, number, earlier) {
+        any problem in problems { problem is :overlap(cover, _) and cover == number }
+      }
+    }
+  }
 }
 
 pub fn find(loaded: Plan) -> List<Problem> {
@@ -104,6 +138,10 @@ pub fn find(loaded: Plan) -> List<Problem> {
       if i != j and lie_across_one_place(first, second) { not result.is_empty() }
     }
   }
+
+  // Each cover that overlaps an earlier one is reported once.
+  claim are_overlaps_reported(loaded.covers, result, loaded.covers.size)
+  claim are_covers_first(result)
 
   // Every fault of every slot is reported.
   claim every slot, cargo in loaded.slots {
@@ -124,11 +162,13 @@ pub fn find(loaded: Plan) -> List<Problem> {
     }
   }
 
-  // No report is false, or names the wrong box.
+  // No report is false, or names the wrong box or cover.
   claim every problem in result { is_true_of(loaded, problem) }
 
-  var problems = List<Problem>(), numbers = Set<Text>()
+  var problems = find_overlaps(loaded), numbers = Set<Text>()
   for address, cargo in loaded.slots {
+    invariant are_overlaps_reported(loaded.covers, problems, loaded.covers.size)
+    invariant are_covers_first(problems)
     invariant every problem in problems { is_true_of(loaded, problem) }
     invariant every slot, held in loaded.slots {
       every fault: Fault {
@@ -165,17 +205,38 @@ pub fn find(loaded: Plan) -> List<Problem> {
     }
 
     if pairing_fault(cargo, partner) is some(fault) {
-      problems.push(Problem { address, number: cargo.number, fault })
+      problems.push(:slot(address, cargo.number, fault))
     }
 
     if support_fault(loaded, address, cargo) is some(fault) {
-      problems.push(Problem { address, number: cargo.number, fault })
+      problems.push(:slot(address, cargo.number, fault))
     }
 
     is_counted = cargo.part == :aft and partner is not none
     prove is_counted == is_joined_aft(loaded.slots, address)
     if not is_counted and not numbers.add(cargo.number) {
-      problems.push(Problem { address, number: cargo.number, fault: :repeated_number })
+      problems.push(:slot(address, cargo.number, :repeated_number))
+    }
+  }
+
+  problems
+}
+
+fn find_overlaps(loaded: Plan) -> List<Problem> {
+  claim are_overlaps_reported(loaded.covers, result, loaded.covers.size)
+  claim are_covers_first(result)
+  claim every problem in result { is_true_of(loaded, problem) }
+
+  var problems = List<Problem>()
+  for index, cover in loaded.covers {
+    invariant are_overlaps_reported(loaded.covers, problems, index)
+    invariant are_covers_first(problems)
+    invariant every problem in problems {
+      problem is :overlap(number, _) and number <= index and is_true_of(loaded, problem)
+    }
+
+    if loaded.covers[..index].find_where(other => cover.overlaps(other)) is some(earlier) {
+      problems.push(:overlap(index + 1, earlier + 1))
     }
   }
 

@@ -2,7 +2,10 @@ import ./model { Model, crowded }
 import ./samples { sketch }
 
 fn found(lines: [Str]) -> List<Text> {
-  find(sketch(lines)).map(problem => "{problem.address} {problem.fault.name}")
+  find(sketch(lines)).map(problem => match problem {
+    :overlap(cover, earlier) => "{cover} overlaps {earlier}"
+    :slot(address, _, fault) => "{address} {fault.name}"
+  })
 }
 
 test "sound stowage has no problems" {
@@ -83,6 +86,11 @@ test "each further box with the same number is reported once, whatever its shape
 test "one slot can have several problems" {
   expect found(["010002 1 long A", "050004 1 fore A"])
     == ["050004 no_aft_half", "050004 gap_below", "050004 repeated_number"]
+}
+
+test "covers that lie side by side or end to end don't overlap, but crossed ones do" {
+  expect found(["cover 01-03 02-00", "cover 01-03 01-03", "cover 05-07 02-03"]).is_empty()
+  expect found(["cover 01-99 00-00", "cover 51-51 98-99"]) == ["2 overlaps 1"]
 }
 
 test "each cover that overlaps earlier ones names the first, ahead of the slots' problems" (

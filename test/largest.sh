@@ -22,10 +22,23 @@ awk 'BEGIN {
   }
 }' > largest.txt
 
-"$PROGRAM" pack largest.txt --out largest.bay
-"$PROGRAM" slots largest.bay > listing.txt
+# After the first 25, each cover lies on one of those, and that's all that is wrong with the plan.
+# This runs a command on it, and checks its exit code and its whole report.
+run_flawed() {
+  code=0
+  "$PROGRAM" "$@" 2> report.txt || code=$?
+  test $code = 1
+  awk -v file="$2" 'BEGIN {
+    for (cover = 25; cover < 255; cover++)
+      printf "bayplan: %s: cover %d: it overlaps cover %d\n", file, cover + 1, cover % 25 + 1
+  }' | cmp - report.txt >&2
+}
+
+run_flawed pack largest.txt --out largest.bay
+run_flawed slots largest.bay > listing.txt
 test "$(sort listing.txt | cksum)" = "$(sort largest.txt | cksum)"
-test "$("$PROGRAM" compare largest.bay)" = 'The readers agree on 245,000 filled slots.'
+run_flawed compare largest.bay > comparison.txt
+test "$(cat comparison.txt)" = 'The readers agree on 245,000 filled slots.'
 
 # One byte more is too large.
 { cat largest.bay; echo; } > larger.bay
@@ -34,7 +47,7 @@ code=0
 test $code = 2
 test "$(cat refusal.txt)" = "bayplan: larger.bay: it's too large to be a plan file"
 
-"$PROGRAM" stacks largest.bay > stacks.txt
+run_flawed stacks largest.bay > stacks.txt
 test "$(head -n 1 stacks.txt)" = 'Largest: 172,500 boxes in 245,000 slots and 5,000 stacks'
 
 # Every box and stack is shown, and every cover: each has 200 stacks, and each stack 10 or 11 covers.
@@ -44,10 +57,17 @@ test "$(grep -cE '^(Deck|Hold) stack, .* covers [0-9]+(, [0-9]+){9,10}$' stacks.
 test "$(grep -c '^[DH].* stack, bays 17-19 .*, 255$' stacks.txt)" = 200
 
 for port in P0 P127 P254; do
-  "$PROGRAM" lifts largest.bay --port $port > lifts.txt
+  run_flawed lifts largest.bay --port $port > lifts.txt
   test "$(grep -c '\. discharge ' lifts.txt)" = "$(grep -cE " (short|fore) $port\$" largest.txt)"
   awk 'NR > 1 && $1 != (NR - 1) "." { exit 1 }' lifts.txt
 done
+
+# With just its first 25 covers, the plan is sound. No two boxes of a stack are for one port, so each
+# short box that leaves has the 20 long boxes over it in the hold marked.
+awk '$1 != "cover" || ++covers <= 25' largest.txt > sound.txt
+"$PROGRAM" pack sound.txt --out sound.bay
+"$PROGRAM" lifts sound.bay --port P0 > lifts.txt
+test "$(grep -c ', needs a new slot$' lifts.txt)" = $((20 * $(grep -c ' short P0$' sound.txt)))
 
 # With every aft half taken out, each fore half is reported.
 grep -v ' aft ' largest.txt > halves.txt
