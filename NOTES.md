@@ -1,16 +1,7 @@
 # Notes
 
 ## Open questions
-- **Is this the layout of the inherited files?** SPEC.md gives none, so the C module defines one
-  (legacy/bayfile.h). Slots are numbered bay-row-tier, and every stack starts at tier 02 in the hold
-  or tier 82 on deck. A hold whose floor steps up at the sides has to be numbered from its own floor.
-- **Should a deck box with no cover under it always be reported?** It's reported only if there's cargo
-  straight below, since a file doesn't say where the deck is solid. So a box over an empty part of an
-  open hold passes as sound.
-- **Should a plan with problems get lifting lists at all?** It does, after its problems are reported,
-  and the command exits with 1. The lists can't allow for a box that the file leaves out.
-- **Is a short box on top of a long one supported?** We say no, since a long box has no corner posts
-  in its middle.
+None.
 
 ## Rules that must always hold
 1. A long container counts as one box and one lift.
@@ -25,13 +16,15 @@
 
 ## Other rules
 - Halves match if a fore half and an aft half have the same number, row and tier, and the aft one is
-  in the next bay. Any two neighboring bays will do, so bays 03 and 05 make bay 04.
+  in the next bay. Any two neighboring bays will do, so bays 03 and 05 make bay 04. Halves whose
+  numbers differ are two unmatched halves.
 - Matching halves that name different ports are one box, due at the earlier port, and are reported.
 - An unmatched half is one lift, and is marked in the lists. It blocks, and is blocked, as if its
   other half were there, but the missing half supports nothing.
 - A box is unsupported if a slot just under it is empty, if one end stands on the middle of a long
-  box, or if it's on tier 82 over a loaded hold with no cover. Each such slot is reported, and a box
-  that stands properly on an unsupported one isn't.
+  box, as a short box on a long one does, or if it's on tier 82 over a loaded hold with no cover. Each
+  such slot is reported, and a box that stands properly on an unsupported one isn't. So of a floating
+  pile, only the lowest box is.
 - With no cover over it, a hold is open. A deck stack with neither cover nor cargo below it stands on
   the deck.
 - A number that two boxes share is reported. A number's check digit isn't checked.

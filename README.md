@@ -60,6 +60,12 @@ name a long box by the even bay between its halves. From left to right, rows go 
 03 …. Tiers are even, from 02 in the hold and from 82 on deck. A cover gives its first and last bays,
 and its leftmost and rightmost rows.
 
+A file doesn't give the shape of the ship, which sets two limits:
+- Every stack in the hold starts at tier 02. A hold whose floor steps up has to be numbered from its
+  own floor in each stack, or the lowest box on a step is reported as unsupported.
+- A file doesn't say where the deck is solid, so a deck box with no cover is reported only if there's
+  cargo straight below it. One over an empty part of an open hold passes as sound.
+
 ## What's proved
 The proofs begin at the plan that a reader returns. That it's what the file holds is only tested, and
 so are reading the command line and turning a command's outcome into its exit code.
