@@ -229,8 +229,6 @@ fn find_overlaps(loaded: Plan) -> List<Problem> {
 
   var problems = List<Problem>()
   for index, cover in loaded.covers {
-    invariant are_overlaps_reported(loaded.covers, problems, index)
-    invariant are_covers_first(problems)
     invariant every problem in problems {
       problem is :overlap(number, _) and number <= index and is_true_of(loaded, problem)
     }

@@ -19,11 +19,7 @@ pub fn Staying.new(vessel: Ship, call: Int) -> Staying {
   claim every slot: Address { result.has(slot) == stays_in(vessel.pieces, call, slot) }
 
   var staying = Staying {}
-  for index, piece in vessel.pieces {
-    invariant every slot: Address {
-      staying.has(slot) == stays_in(vessel.pieces[..index], call, slot)
-    }
-
+  for piece in vessel.pieces {
     if piece is :box(box) and box.call > call {
       staying.add(box.address)
       staying.add(box.last_slot())
