@@ -19,7 +19,7 @@ None.
   in the next bay. Any two neighboring bays will do, so bays 03 and 05 make bay 04. Halves whose
   numbers differ are two unmatched halves.
 - Matching halves that name different ports are one box, due at the earlier port, and are reported.
-- An unmatched half is one lift, and is marked in the lists. It blocks, and is blocked, as if its
+- An unmatched half is one lift, and its line says what it is. It blocks, and is blocked, as if its
   other half were there, but the missing half supports nothing.
 - A box is unsupported if a slot just under it is empty, if one end stands on the middle of a long
   box, as a short box on a long one does, or if it's on tier 82 over a loaded hold with no cover. Each
