@@ -13,6 +13,12 @@ None.
 6. In a plan with no problems, a long box that's lifted aside is marked exactly when the boxes that
    stay under it would leave it uneven. The mark changes nothing else in a list.
 7. A plan whose covers overlap never passes as sound, and no report of an overlap is false.
+8. Every box that isn't discharged is either in the departure plan once, with its number, length and
+   port, or reported as having no slot.
+9. A return list never sets a box down unsupported, or under a box or a closed cover, and closes every
+   opened cover before anything stands on it.
+10. The departure plan is just what the lifting list and the return list leave on board, and has no
+    problems.
 
 ## Other rules
 - Halves match if a fore half and an aft half have the same number, row and tier, and the aft one is
@@ -34,10 +40,24 @@ None.
 - Two covers overlap if both lie across some one bay and row. Each cover that overlaps an earlier one
   gets one line, even with no cargo near it, which names the lowest-numbered cover that it overlaps.
   These lines come in the covers' order, before that plan's slot problems.
-- A list goes from bow to stern, a section at a time, and from the top down in each section. Bays are
-  in one section if a cover or a long box ties them together. Putting boxes back isn't listed.
-- A box that's lifted aside is taken to go back into its own stack, in the same order, and nothing new
-  is loaded. So it can be in the way again, and keeps its name even if it now stands lower.
+- A lifting list goes from bow to stern, a section at a time, and from the top down in each section.
+  Bays are in one section if a cover or a long box ties them together.
+- `lifts` takes a box that's lifted aside to go back into its own stack, in the same order, and nothing
+  new to be loaded. So it can be in the way again, and keeps its name even if it now stands lower.
+- A return list has the sections of the ship as it arrived, and goes from the bottom up in each: hold,
+  covers, deck. Boxes on one tier go from left to right, then from the bow. Covers close in the order
+  that they were opened.
+- `depart` returns an unmarked box to its own bays and row, on deck or in the hold as before, as low as
+  it can. Short boxes go in first, then long ones, each with the latest port lowest. Boxes for one port
+  keep their order from the bottom up.
+- Marked boxes are placed after those, one at a time: latest port first, then in the lifting list's
+  order. Each takes a slot that's over no cargo for an earlier port, if there is one. That's cargo
+  below it in its stack and, on deck, any box with an end under a cover that its stack stands on,
+  counting the boxes placed so far. Then it takes the nearest bay to its old one, the lowest tier,
+  nearest the bow and leftmost. A tier in the hold is lower than any on deck.
+- `depart` reports the boxes with no slot in the order that they were tried, then saves NEXT, and then
+  prints the list. So if NEXT can't be saved there's no list, and if the list can't be printed NEXT is
+  still saved. Both exit with 3, even if a box had no slot.
 - The mark `, needs a new slot` goes by the count of filled slots under each end whose boxes stay after
   the port, including those that are lifted aside. So every long box lifted aside from an uneven stack
   has it. In a plan with problems the rule is the same, and an unmatched half counts only in its own
