@@ -1,21 +1,29 @@
 // Works out what's put back after the lifting list of the voyage's first port.
 import ./containers { Container }
 import ./lifting
-import ./placing { Move }
+import ./placing { Job, Move }
 import ./plan { Plan }
 import ./restowing { Staying }
 import ./ship { Piece, Ship }
 
-pub data Departure { moves: List<Move> }
+// `ashore` has the boxes with no slot, in the order that they were tried.
+pub data Departure { moves: List<Move>, ashore: List<Container> }
 
 // The plan has to have no problems.
 pub fn Departure.new(loaded: Plan) -> Departure {
   vessel = Ship(loaded)
   (lifted, untouched) = split_by_lifts(vessel)
   staying = Staying(vessel, 0)
-  unmarked =
-    boxes_of(lifted.filter(piece => not piece.is_due(0) and not staying.needs_new_slot(piece)))
-  Departure { moves: placing.place(boxes_of(untouched), unmarked) }
+  aside = boxes_of(lifted).filter(box => box.call > 0)
+  placed = placing.place(Job {
+    covers: loaded.covers,
+    arrived: boxes_of(vessel.pieces),
+    untouched: boxes_of(untouched),
+    unmarked: aside.filter(box => not staying.needs_new_slot(:box(box))),
+    marked: aside.filter(box => staying.needs_new_slot(:box(box))),
+  })
+
+  Departure { moves: placed.moves, ashore: placed.ashore }
 }
 
 // Returns the pieces of the lifting list, in its order, and the rest.

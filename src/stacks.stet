@@ -132,7 +132,7 @@ fn Stack.meets(self, cover: Cover) -> Bool {
   cover.spans(max(@first_bay, cover.first_bay), @row) and cover.first_bay <= @last_bay
 }
 
-fn box_meets(box: Container, cover: Cover) -> Bool {
+pub fn box_meets(box: Container, cover: Cover) -> Bool {
   claim result == any slot: Address { fills(box, slot) and lies_across(cover, slot.bay, slot.row) }
 
   prove fills(box, box.address) and fills(box, Address { ..box.address, bay: box.last_bay() })
