@@ -21,10 +21,13 @@ pub fn Container.last_bay(self) -> Bay {
 pub fn Container.last_slot(self) -> Address { Address { ..@address, bay: @last_bay() } }
 
 // As planners do, this names a long container by the even bay between its two slots.
-pub fn Container.describe(self, voyage: Voyage) -> Text {
+pub fn Container.place(self) -> Text {
   bay = (@address.bay + @last_bay()) / 2
-  place = "{bay.zero_pad(2)}{@address.row.zero_pad(2)}{@address.tier.zero_pad(2)}"
-  "{place} {@number} {@shape.label} for {voyage[@call]}"
+  "{bay.zero_pad(2)}{@address.row.zero_pad(2)}{@address.tier.zero_pad(2)}"
+}
+
+pub fn Container.describe(self, voyage: Voyage) -> Text {
+  "{@place()} {@number} {@shape.label} for {voyage[@call]}"
 }
 
 // Whether the plan records this container in that slot.

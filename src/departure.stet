@@ -2,12 +2,23 @@
 import ./containers { Container }
 import ./lifting
 import ./placing { Job, Move }
-import ./plan { Plan }
+import ./plan { Cover, Plan }
 import ./restowing { Staying }
 import ./ship { Piece, Ship }
 
-// `ashore` has the boxes with no slot, in the order that they were tried.
-pub data Departure { moves: List<Move>, ashore: List<Container> }
+pub type Step = put_back(Move) | close(number: Int, Cover)
+
+// What the step sets down, and where.
+pub fn Step.piece(self) -> Piece {
+  match self {
+    :put_back(move) => :box(move.placed())
+    :close(number, cover) => :cover(number, cover)
+  }
+}
+
+// `steps` is the return list. `ashore` has the boxes with no slot, in the order that they were
+// tried.
+pub data Departure { steps: List<Step>, ashore: List<Container> }
 
 // The plan has to have no problems.
 pub fn Departure.new(loaded: Plan) -> Departure {
@@ -23,7 +34,22 @@ pub fn Departure.new(loaded: Plan) -> Departure {
     marked: aside.filter(box => staying.needs_new_slot(:box(box))),
   })
 
-  Departure { moves: placed.moves, ashore: placed.ashore }
+  var steps = placed.moves.map(move => Step.put_back(move))
+  for piece in lifted {
+    if piece is :cover(number, cover) { steps.push(:close(number, cover)) }
+  }
+
+  starts = ship.section_starts(vessel.pieces)
+  steps.sort_by_int(step => rank(step, starts))
+  Departure { steps, ashore: placed.ashore }
+}
+
+// A section's covers all rank alike, so they stay in the order that they were opened.
+fn rank(step: Step, starts: [Int]) -> Int {
+  piece = step.piece()
+  area = piece.area()
+  on_tier = if step is :put_back(_) { area.left * 100 + area.first_bay } else { 0 }
+  (area.section(starts) * 100 + piece.height()) * 10_000 + on_tier
 }
 
 // Returns the pieces of the lifting list, in its order, and the rest.

@@ -2,6 +2,7 @@
 import cli
 import io
 import ./comparison
+import ./departure { Departure }
 import ./legacy { Legacy }
 import ./listing
 import ./plan { Plan }
@@ -20,6 +21,7 @@ type Command =
   | compare(plan: cli.File, Compare)  // compare what the C reader and the new one find in each slot
   | stacks(plan: cli.File)  // print the hatch covers, and the whole containers in each stack
   | lifts(plan: cli.File, Lifts)  // list what has to be lifted at each port, in order
+  | depart(plan: cli.File)  // list what's put back after the first port's lifts, in order
 
 data Pack {
   out: cli.File,  // the plan file to write
@@ -44,6 +46,7 @@ table Outcome | exit_code: u8 {
   bad_input   | 2
   lost_output | 3
   different   | 4
+  left_ashore | 5
 }
 
 data Failure { outcome: Outcome, message: Text }
@@ -186,6 +189,21 @@ fn print_lifts(file: cli.File, only_port: Text?) -> Outcome {
   outcome
 }
 
+fn depart(file: cli.File) -> Outcome {
+  loaded = read_plan(file)
+  if report_problems(file, loaded) == :flawed {
+    fail bad_input("{file}: its problems have to be mended before the ship can depart")
+  }
+
+  leaving = Departure(loaded)
+  for box in leaving.ashore {
+    io.print_error("bayplan: {file}: no slot for {box.describe(loaded.voyage)}")
+  }
+
+  print(work_list.show_returns(leaving.steps, loaded.voyage))
+  if leaving.ashore.is_empty() { :sound } else { :left_ashore }
+}
+
 fn compare_readers(file: cli.File) -> Outcome {
   bytes = read_plan_bytes(file)
   match (read_with_c(bytes), read_with_stet(bytes)) {
@@ -263,6 +281,7 @@ fn run(command: Command) -> Outcome {
     :slots(file) => print_plan(file, listing.show)
     :stacks(file) => print_plan(file, stacks.show)
     :lifts(file, options) => print_lifts(file, options.port_name)
+    :depart(file) => depart(file)
     :compare(file, options) => if options.against is some(other) {
       compare_files(file, other)
     } else {

@@ -8,7 +8,8 @@ fn moves(lines: [Str]) -> List<Text> {
   loaded = sketch(lines)
   expect problems.find(loaded).is_empty()
   done = Departure(loaded)
-  done.moves.map(move => "{move.box.address} to {move.to}").sorted()
+  made = done.steps.filter_map(step => if step is :put_back(move) { move } else { none })
+  made.map(move => "{move.box.address} to {move.to}").sorted()
     + done.ashore.map(box => "{box.address} ashore")
 }
 

@@ -133,7 +133,7 @@ fn in_crane_order(boxes: [Container], covers: [Cover]) -> Ship {
 }
 
 // Returns the bays where a section can begin, which are those that nothing reaches into from ahead.
-fn section_starts(pieces: [Piece]) -> List<Int> {
+pub fn section_starts(pieces: [Piece]) -> List<Int> {
   claim result.size <= 100
   claim every bay in result {
     every piece in pieces { not (piece.area().first_bay < bay <= piece.area().last_bay) }
@@ -149,10 +149,12 @@ fn section_starts(pieces: [Piece]) -> List<Int> {
   starts
 }
 
+// Sections are numbered from the bow.
+pub fn Area.section(self, starts: [Int]) -> Int { starts.count(bay => bay <= @first_bay) }
+
 fn rank(piece: Piece, starts: [Int]) -> Int {
   area = piece.area()
-  section = starts.count(bay => bay <= area.first_bay)
-  (section * 100 - piece.height()) * 100 + area.left
+  (area.section(starts) * 100 - piece.height()) * 100 + area.left
 }
 
 // The lists are proved safe in terms of `blocks`. These say, in terms of the plan's own slots, that

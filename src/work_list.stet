@@ -1,4 +1,5 @@
-// Shows a port's lifts as a numbered list for the crane.
+// Shows a port's lifts, or what's put back after them, as a numbered list for the crane.
+import ./departure { Step }
 import ./lifting
 import ./listing
 import ./plan { Voyage }
@@ -9,6 +10,8 @@ table Action | label: Str {
   discharge  | "discharge "
   lift_aside | "lift aside"
   open       | "open      "
+  put_back   | "put back  "
+  close      | "close     "
 }
 
 fn action(piece: Piece, call: Int) -> Action {
@@ -62,6 +65,31 @@ pub fn show(vessel: Ship, voyage: Voyage, call: Size) -> Text {
     number = "{step + 1}".pad_start(width)
     piece = vessel.pieces[lift]
     text.add("{number}. {actions[step].label} {describe(piece, voyage)}{mark(piece, staying)}\n")
+  }
+
+  text
+}
+
+fn describe_step(step: Step, voyage: Voyage) -> Text {
+  name = describe(step.piece(), voyage)
+  match step {
+    :put_back(move) => {
+      origin = if move.to == move.box.address { "" } else { ", from {move.box.place()}" }
+      "{Action.put_back.label} {name}{origin}"
+    }
+    :close(_, _) => "{Action.close.label} {name}"
+  }
+}
+
+// The return list of the voyage's first port.
+pub fn show_returns(steps: [Step], voyage: Voyage) -> Text {
+  boxes = steps.count(step => step is :put_back(_)).with_noun("box", "boxes")
+  covers = steps.count(step => step is :close(_, _)).with_noun("cover", "covers")
+  var text = "{voyage[0]}: {boxes} to put back, {covers} to close\n"
+  width = "{steps.size}".size + 2
+  for index, step in steps {
+    number = "{index + 1}".pad_start(width)
+    text.add("{number}. {describe_step(step, voyage)}\n")
   }
 
   text

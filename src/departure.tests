@@ -1,0 +1,32 @@
+import ./samples { sketch }
+
+fn order(lines: [Str]) -> List<Text> {
+  Departure(sketch(lines)).steps.map(step => match step {
+    :put_back(move) => "{move.to}"
+    :close(number, _) => "cover {number}"
+  })
+}
+
+test "a section is filled from the bottom up, and each tier from the left and then the bow" {
+  expect order([
+    "cover 01-03 02-01", "010002 1 short A", "010004 2 short B", "010182 3 short B",
+    "030282 4 short B", "010282 5 short B", "010284 6 short B",
+  ]) == ["010002", "cover 1", "010282", "030282", "010182", "010284"]
+}
+
+test "covers close in the order that they were opened" {
+  expect order([
+    "cover 01-03 01-01", "cover 03-03 00-00", "cover 01-01 00-00", "010002 1 long A",
+    "010102 2 long A",
+  ]) == ["cover 2", "cover 3", "cover 1"]
+}
+
+test "a box that was discharged still ties two sections together" {
+  lines: List<Str> = [
+    "cover 01-03 00-00", "cover 05-07 00-00", "010002 1 short A", "010082 2 short B",
+    "070002 3 short A",
+  ]
+
+  expect order(lines) == ["cover 1", "010082", "cover 2"]
+  expect order(lines + ["030082 4 long A"]) == ["cover 1", "cover 2", "010082"]
+}
