@@ -1,8 +1,9 @@
-// Works out what's put back after the lifting list of the voyage's first port.
+// Works out what's put back after the lifting list of the voyage's first port, and the plan that
+// the ship then sails with.
 import ./containers { Container }
 import ./lifting
 import ./placing { Job, Move }
-import ./plan { Cover, Plan }
+import ./plan { Address, Cargo, Cover, Plan }
 import ./restowing { Staying }
 import ./ship { Piece, Ship }
 
@@ -17,8 +18,8 @@ pub fn Step.piece(self) -> Piece {
 }
 
 // `steps` is the return list. `ashore` has the boxes with no slot, in the order that they were
-// tried.
-pub data Departure { steps: List<Step>, ashore: List<Container> }
+// tried. `next` is the plan on departure, which is none at the voyage's last port.
+pub data Departure { steps: List<Step>, ashore: List<Container>, next: Plan? }
 
 // The plan has to have no problems.
 pub fn Departure.new(loaded: Plan) -> Departure {
@@ -41,7 +42,8 @@ pub fn Departure.new(loaded: Plan) -> Departure {
 
   starts = ship.section_starts(vessel.pieces)
   steps.sort_by_int(step => rank(step, starts))
-  Departure { steps, ashore: placed.ashore }
+  aboard = boxes_of(untouched) + boxes_of(steps.map(step => step.piece()))
+  Departure { steps, ashore: placed.ashore, next: next_plan(loaded, aboard) }
 }
 
 // A section's covers all rank alike, so they stay in the order that they were opened.
@@ -50,6 +52,23 @@ fn rank(step: Step, starts: [Int]) -> Int {
   area = piece.area()
   on_tier = if step is :put_back(_) { area.left * 100 + area.first_bay } else { 0 }
   (area.section(starts) * 100 + piece.height()) * 10_000 + on_tier
+}
+
+fn next_plan(loaded: Plan, boxes: [Container]) -> Plan? {
+  if loaded.voyage.size == 1 { return none }
+  var slots = Map<Address, Cargo>()
+  for box in boxes {
+    // The voyage loses its first port, so each of the others is one call sooner.
+    whole = Cargo { number: box.number, part: :short, call: box.call - 1 }
+    if box.shape == :long {
+      slots[box.address] = Cargo { ..whole, part: :fore }
+      slots[box.last_slot()] = Cargo { ..whole, part: :aft }
+    } else {
+      slots[box.address] = whole
+    }
+  }
+
+  Plan { ship: loaded.ship, voyage: copy loaded.voyage[1..], covers: loaded.covers, slots }
 }
 
 // Returns the pieces of the lifting list, in its order, and the rest.

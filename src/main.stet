@@ -21,7 +21,7 @@ type Command =
   | compare(plan: cli.File, Compare)  // compare what the C reader and the new one find in each slot
   | stacks(plan: cli.File)  // print the hatch covers, and the whole containers in each stack
   | lifts(plan: cli.File, Lifts)  // list what has to be lifted at each port, in order
-  | depart(plan: cli.File)  // list what's put back after the first port's lifts, in order
+  | depart(plan: cli.File, Depart)  // list what's put back after the first port's lifts, in order
 
 data Pack {
   out: cli.File,  // the plan file to write
@@ -35,10 +35,15 @@ data Lifts {
   port_name: Text?,  // list only this port
 }
 
+data Depart {
+  out: cli.File?,  // write the plan on departure to this file
+}
+
 Options is cli.Cli { command as "COMMAND" }
 Pack is cli.Cli { out as "--out PLAN" }
 Compare is cli.Cli { against as "--against OTHER" }
 Lifts is cli.Cli { port_name as "--port NAME" }
+Depart is cli.Cli { out as "--out NEXT" }
 
 table Outcome | exit_code: u8 {
   sound       | 0
@@ -116,6 +121,19 @@ fn print(text: Str) {
   }
 }
 
+fn not_saved(error: io.Error) -> Failure {
+  Failure { outcome: :lost_output, message: error.unquoted() }
+}
+
+fn would_overwrite(source: cli.File, out: cli.File) -> Bool {
+  io.is_same_file(source.path(), out.path()) catch e { fail not_saved(e) }
+}
+
+fn save_plan(out: cli.File, loaded: Plan) {
+  packed = Legacy.pack(loaded) catch _ { panic("every Plan fits the C module's layout") }
+  io.save(out.path(), packed) catch e { fail not_saved(e) }
+}
+
 fn pack(source: cli.File, out: cli.File) -> Outcome {
   bytes = io.read(source.path()) catch e { fail bad_input(e.unquoted()) }
   text = bytes.utf8() else fail bad_input("{source}: it isn't UTF-8 text")
@@ -124,14 +142,8 @@ fn pack(source: cli.File, out: cli.File) -> Outcome {
   }
 
   outcome = report_problems(source, loaded)
-  packed = Legacy.pack(loaded) catch _ { panic("every Plan fits the C module's layout") }
-  {
-    if io.is_same_file(source.path(), out.path()) { fail bad_input("--out is the listing itself") }
-    io.save(out.path(), packed)
-  } catch io.Error(e) {
-    fail Failure { outcome: :lost_output, message: e.unquoted() }
-  }
-
+  if would_overwrite(source, out) { fail bad_input("--out is the listing itself") }
+  save_plan(out, loaded)
   outcome
 }
 
@@ -189,15 +201,28 @@ fn print_lifts(file: cli.File, only_port: Text?) -> Outcome {
   outcome
 }
 
-fn depart(file: cli.File) -> Outcome {
+fn depart(file: cli.File, out: cli.File?) -> Outcome {
   loaded = read_plan(file)
   if report_problems(file, loaded) == :flawed {
     fail bad_input("{file}: its problems have to be mended before the ship can depart")
   }
 
+  if out is some(target) {
+    if loaded.voyage.size == 1 {
+      fail bad_input("{file}: {loaded.voyage[0]} is the last port, so there's no plan for --out")
+    }
+
+    if would_overwrite(file, target) { fail bad_input("--out is the plan itself") }
+  }
+
   leaving = Departure(loaded)
   for box in leaving.ashore {
     io.print_error("bayplan: {file}: no slot for {box.describe(loaded.voyage)}")
+  }
+
+  // The plan is saved first, so that nobody works from a list whose plan couldn't be.
+  if out is some(target) {
+    save_plan(target, leaving.next else panic("there's a later port"))
   }
 
   print(work_list.show_returns(leaving.steps, loaded.voyage))
@@ -281,7 +306,7 @@ fn run(command: Command) -> Outcome {
     :slots(file) => print_plan(file, listing.show)
     :stacks(file) => print_plan(file, stacks.show)
     :lifts(file, options) => print_lifts(file, options.port_name)
-    :depart(file) => depart(file)
+    :depart(file, options) => depart(file, options.out)
     :compare(file, options) => if options.against is some(other) {
       compare_files(file, other)
     } else {

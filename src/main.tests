@@ -64,6 +64,7 @@ test "an option that's given twice is refused, and nothing is printed or saved" 
     ("lifts small.bay --port NLRTM --port DEHAM", "--port"),
     ("compare small.bay --against small.txt --against small.bay", "--against"),
     ("pack small.txt --out one.bay --out two.bay", "--out"),
+    ("depart small.bay --out one.bay --out two.bay", "--out"),
   )
 
   with_tool(() => {
@@ -491,6 +492,74 @@ test "depart restows the stacks, and moves marked boxes to other ones" with scen
   })
 }
 
+test "a planner can go on port by port, up to the last" with scenarios {
+  with_tool(() => {
+    write_file("p.txt", full_tern_listing)
+    expect run_command("pack p.txt --out p.bay") == CommandResult {}
+    expect run_command("depart p.bay --out next.bay") == CommandResult { stdout: full_tern_returns }
+    expect run_command("slots next.bay") == CommandResult {
+      stdout: """
+        ship Tern
+        voyage DEHAM DKAAR
+        cover 01-03 02-01
+        cover 05-07 02-01
+        010102 HLXU0000007 fore DEHAM
+        010104 HLXU0000003 fore DEHAM
+        010182 MSKU0000015 short DKAAR
+        010282 HLXU0000006 fore DKAAR
+        010284 HLXU0000005 fore DEHAM
+        030002 MSKU0000002 short DKAAR
+        030102 HLXU0000007 aft DEHAM
+        030104 HLXU0000003 aft DEHAM
+        030282 HLXU0000006 aft DKAAR
+        030284 HLXU0000005 aft DEHAM
+        050102 MSKU0000010 short DEHAM
+        050282 MSKU0000014 short DKAAR
+        050284 MSKU0000013 short DEHAM
+        090082 HLXU0000004 fore DKAAR
+        110082 HLXU0000004 aft DKAAR
+
+        """,
+    }
+
+    second = run_command("depart next.bay")
+    expect second == CommandResult {
+      stdout: """
+        DEHAM: 3 boxes to put back, 2 covers to close
+          1. close      cover 1, bays 01-03 rows 02-01
+          2. put back   020282 HLXU0000006 long for DKAAR
+          3. put back   010182 MSKU0000015 short for DKAAR
+          4. close      cover 2, bays 05-07 rows 02-01
+          5. put back   050282 MSKU0000014 short for DKAAR
+
+        """,
+    }
+
+    expect run_command("depart next.bay --out last.bay") == second
+    expect run_command("depart last.bay --out none.bay")
+      == refusal("last.bay: DKAAR is the last port, so there's no plan for --out")
+    expect read_file_bytes("none.bay") is none
+    expect run_command("depart last.bay") == CommandResult {
+      stdout: """
+        DKAAR: 0 boxes to put back, 1 cover to close
+          1. close      cover 1, bays 01-03 rows 02-01
+
+        """,
+    }
+  })
+}
+
+test "depart never overwrites its plan, and prints no list if it can't save" with scenarios {
+  with_tool(() => {
+    expect run_command("depart small.bay --out small.bay") == refusal("--out is the plan itself")
+    expect run_command("depart small.bay --out ./small.bay") == refusal("--out is the plan itself")
+    expect read_file_bytes("small.bay") == small_file()
+    lost = run_command("depart small.bay --out nowhere/new.bay")
+    expect lost.exit_code == 3 and lost.stdout.is_empty()
+    expect lost == run_command("pack small.txt --out nowhere/new.bay")
+  })
+}
+
 const full_skua_listing = """
   ship Skua
   voyage NLRTM DEHAM DKAAR
@@ -516,7 +585,7 @@ test "a box with no slot is reported, and the job is finished without it" with s
   with_tool(() => {
     write_file("p.txt", full_skua_listing)
     expect run_command("pack p.txt --out p.bay") == CommandResult {}
-    expect run_command("depart p.bay") == CommandResult {
+    expect run_command("depart p.bay --out next.bay") == CommandResult {
       exit_code: 5,
       stdout: """
         NLRTM: 1 box to put back, 1 cover to close
@@ -525,6 +594,22 @@ test "a box with no slot is reported, and the job is finished without it" with s
 
         """,
       stderr: "bayplan: p.bay: no slot for 060086 HLXU0000006 long for DEHAM\n",
+    }
+
+    expect run_command("slots next.bay") == CommandResult {
+      stdout: """
+        ship Skua
+        voyage DEHAM DKAAR
+        cover 01-03 02-01
+        010002 HLXU0000001 fore DEHAM
+        010004 HLXU0000005 fore DKAAR
+        030002 HLXU0000001 aft DEHAM
+        030004 HLXU0000005 aft DKAAR
+        050182 HLXU0000007 fore DKAAR
+        070082 MSKU0000004 short DKAAR
+        070182 HLXU0000007 aft DKAAR
+
+        """,
     }
   })
 }
@@ -548,7 +633,11 @@ test "depart refuses a plan with problems, once they're reported" with scenarios
     write_file("p.txt", text)
     expect run_command("pack p.txt --out p.bay")
       == CommandResult { exit_code: 1, stderr: flaws.replace("p.bay", "p.txt") }
-    expect run_command("depart p.bay") == CommandResult { exit_code: 2, stderr: flaws + unmended }
+    for command in ["depart p.bay", "depart p.bay --out next.bay"] {
+      expect run_command(command) == CommandResult { exit_code: 2, stderr: flaws + unmended }
+    }
+
+    expect read_file_bytes("next.bay") is none
   })
 }
 
@@ -558,10 +647,18 @@ test "whatever fails, pack leaves the old plan or the new one" with scenarios {
   ]))
 }
 
+test "whatever fails, depart leaves the old file or the new plan" with scenarios {
+  with_tool(() => {
+    expect run_command("pack petrel.txt --out petrel.bay") == CommandResult {}
+    check_all_or_nothing("depart petrel.bay --out small.bay", reads: ["slots small.bay"])
+  })
+}
+
 table Concurrent | arguments: Str {
   pack_petrel    | "pack petrel.txt --out small.bay"
   pack_small     | "pack small.txt --out small.bay"
   slots          | "slots small.bay"
+  depart         | "depart small.bay --out next.bay"
 }
 
 test "two commands at once act as if one ran after the other" (
