@@ -1,4 +1,8 @@
+import ./model { Model, patchy, sound }
+import ./problems
+import ./quay { Quay }
 import ./samples { sketch }
+import ./work_list
 
 fn order(lines: [Str]) -> List<Text> {
   Departure(sketch(lines)).steps.map(step => match step {
@@ -29,4 +33,19 @@ test "a box that was discharged still ties two sections together" {
 
   expect order(lines) == ["cover 1", "010082", "cover 2"]
   expect order(lines + ["030082 4 long A"]) == ["cover 1", "cover 2", "010082"]
+}
+
+test "a crane can follow the return list, which is the one that the ticket's rules give" (
+  seed: u64,
+) {
+  modeled = Model(if each(true, false) { patchy(seed) } else { sound(seed) })
+  loaded = modeled.plan()
+  expect problems.find(loaded).is_empty()
+  after_lifts = Quay(modeled, work_list.show(Ship(loaded), loaded.voyage, 0))
+  leaving = Departure(loaded)
+  list = work_list.show_returns(leaving.steps, loaded.voyage)
+  ashore = leaving.ashore.map(box => box.describe(loaded.voyage))
+  next = leaving.next else panic("the voyage has three ports")
+  after_lifts.expect_crane_can_follow(list, ashore, next)
+  expect (list, ashore) == after_lifts.expected_returns()
 }

@@ -2,7 +2,8 @@
 import glue
 import server/scenarios { CommandResult, check_all_or_nothing, check_concurrent }
 import server/scenarios { read_file_bytes, run_command, write_file }
-import ./model { Model, crowded }
+import ./model { Model, crowded, patchy }
+import ./quay { Quay }
 import ./samples { small_file, small_plan }
 
 const petrel: [u8] = embed "../samples/petrel.txt"
@@ -611,6 +612,25 @@ test "a box with no slot is reported, and the job is finished without it" with s
 
         """,
     }
+  })
+}
+
+test "a crane can follow what depart prints, and ends with the plan that it saves" with scenarios {
+  modeled = Model(patchy(u64(each(0..12))))
+  with_tool(() => {
+    write_file("p.txt", listing.show(modeled.plan()))
+    expect run_command("pack p.txt --out p.bay") == CommandResult {}
+    after_lifts = Quay(modeled, run_command("lifts p.bay --port A").stdout)
+    (list, ashore) = after_lifts.expected_returns()
+    expect run_command("depart p.bay --out next.bay") == CommandResult {
+      exit_code: if ashore.is_empty() { 0 } else { 5 },
+      stdout: list,
+      stderr: ashore.map(name => "bayplan: p.bay: no slot for {name}\n").join(""),
+    }
+
+    saved = run_command("slots next.bay")
+    expect saved.exit_code == 0
+    after_lifts.expect_crane_can_follow(list, ashore, listing.parse(saved.stdout))
   })
 }
 

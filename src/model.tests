@@ -90,17 +90,60 @@ pub fn sound(seed: u64) -> Stowage {
   Stowage { region: Region.all[rng.below(3)], panels: [panel], loads }
 }
 
+// A sound ship with up to six covers that leave parts of it bare, and with some stacks empty.
+pub fn patchy(seed: u64) -> Stowage {
+  var rng = random.new(seed), panels = List<Panel>(), loads = List<Load>()
+  for _ in 0..6 {
+    (bay, row) = (rng.below(5), rng.below(4))
+    (other_bay, other_row) = (min(bay + rng.below(4), 4), min(row + rng.below(4), 3))
+    if panels.all(panel => {
+      panel.other_bay < bay
+        or other_bay < panel.bay
+        or panel.other_row < row
+        or other_row < panel.row
+    }) {
+      panels.push(Panel { bay, other_bay, row, other_row })
+    }
+  }
+
+  for row in 0..4 {
+    var open_holds = List<Int>()
+    for is_on_deck in [false, true] {
+      ends = [[(0, 1), (2, 3), (4, 4)], [(0, 1), (2, 2), (3, 4)], [(0, 0), (1, 2), (3, 4)]]
+      for (fore, aft) in ends[rng.below(3)] {
+        if rng.below(5) == 0 or open_holds.has(fore) or open_holds.has(aft) { continue }
+        shorts = List.filled_by(2 * rng.below(3), index => ([fore, aft][index % 2], Kind.short))
+        longs = List.filled(if fore == aft { 0 } else { rng.below(4) }, (fore, Kind.long))
+        for (bay, kind) in shorts + longs {
+          call = rng.below(3)
+          loads.push(Load { bay, row, is_on_deck, kind, gap: 0, call, aft_call: call })
+        }
+
+        for bay in fore..=aft {
+          if not panels.any(panel => {
+            panel.bay <= bay <= panel.other_bay and panel.row <= row <= panel.other_row
+          }) {
+            open_holds.push(bay)
+          }
+        }
+      }
+    }
+  }
+
+  Stowage { region: Region.all[rng.below(3)], panels, loads }
+}
+
 // A box, or a cover, which has no `call`. `name` is the text by which the program names it. `room`
 // is its cells, and for an unmatched half, that of the missing one too.
 pub data Thing { name: Text, cells: List<Cell>, room: List<Cell>, level: Int, call: Int? }
 
-fn Thing.is_over(self, other: Thing) -> Bool {
+pub fn Thing.is_over(self, other: Thing) -> Bool {
   @level > other.level and @room.any(cell => other.room.has(cell))
 }
 
 pub fn Thing.shares_a_cell(self, cells: [Cell]) -> Bool { @cells.any(cell => cells.has(cell)) }
 
-fn Thing.is_on_deck(self) -> Bool { @level >= 82 }
+pub fn Thing.is_on_deck(self) -> Bool { @level >= 82 }
 
 fn Thing.is_due_after(self, call: Int) -> Bool { @call is some(due) and due > call }
 
@@ -164,7 +207,7 @@ fn Model.add_box(edit self, region: Region, load: Load) {
 }
 
 // The first bay of a thing's section.
-fn Model.section(self, thing: Thing) -> Int {
+pub fn Model.section(self, thing: Thing) -> Int {
   var bay = max(thing.room[0].bay, 0)
   while bay > 0
       and @things.any(
@@ -176,7 +219,7 @@ fn Model.section(self, thing: Thing) -> Int {
   bay
 }
 
-const mark = ", needs a new slot"
+pub const mark = ", needs a new slot"
 
 // Whether it's a whole long box that stays, with more that stays under one end than the other.
 fn Model.is_marked(self, thing: Thing, call: Int) -> Bool {
