@@ -67,6 +67,11 @@ test "on deck, it also avoids earlier cargo anywhere under a cover that it stand
   expect new_slot(decks + ["cover 03-07 00-01", "050002 7 long A"]) == "050002"
 }
 
+test "earlier cargo that's beside it on a cover doesn't count" {
+  expect new_slot(["cover 05-07 00-01", "050082 4 long A", "050182 5 long B", "210082 6 long A"])
+    == "050082"
+}
+
 test "then it takes the nearest bay, the lowest tier, the bow and the left" {
   expect new_slot(["010002 4 long A", "130082 5 long A"]) == "130082"
   expect new_slot(["050082 4 long A", "130002 5 long A"]) == "130002"
