@@ -56,6 +56,11 @@ test "$(grep -c '^Cover .*: 900 boxes on it, 6,000 under it$' stacks.txt)" = 255
 test "$(grep -cE '^(Deck|Hold) stack, .* covers [0-9]+(, [0-9]+){9,10}$' stacks.txt)" = 5000
 test "$(grep -c '^[DH].* stack, bays 17-19 .*, 255$' stacks.txt)" = 200
 
+code=0
+"$PROGRAM" depart largest.bay > returns.txt 2> /dev/null || code=$?
+test $code = 2
+test ! -s returns.txt
+
 for port in P0 P127 P254; do
   run_flawed lifts largest.bay --port $port > lifts.txt
   test "$(grep -c '\. discharge ' lifts.txt)" = "$(grep -cE " (short|fore) $port\$" largest.txt)"
@@ -68,6 +73,34 @@ awk '$1 != "cover" || ++covers <= 25' largest.txt > sound.txt
 "$PROGRAM" pack sound.txt --out sound.bay
 "$PROGRAM" lifts sound.bay --port P0 > lifts.txt
 test "$(grep -c ', needs a new slot$' lifts.txt)" = $((20 * $(grep -c ' short P0$' sound.txt)))
+
+# There isn't room for all of those. Each box that isn't discharged sails on, or is reported.
+code=0
+"$PROGRAM" depart sound.bay --out next.bay > returns.txt 2> ashore.txt || code=$?
+test $code = 5
+test "$(grep -cv '^bayplan: sound.bay: no slot for ' ashore.txt)" = 0
+test $(($(grep -c '\. put back ' returns.txt) + $(wc -l < ashore.txt))) = "$(grep -c '\. lift aside ' lifts.txt)"
+"$PROGRAM" slots next.bay > next.txt
+{ awk '$3 == "short" || $3 == "fore" { print $2, $3, $4 }' next.txt
+  awk '{ print $7, "fore", $10 }' ashore.txt; } | sort > after.txt
+awk '($3 == "short" || $3 == "fore") && $4 != "P0" { print $2, $3, $4 }' sound.txt | sort | cmp - after.txt
+
+# This is the longest search for slots. In 60 rows, the hold's 39 long boxes are all marked. All the
+# other stacks are emptied, and have room for them.
+awk '$1 !~ /^[0-9]/ { print; next } {
+  bay = substr($1, 1, 2) + 0; row = substr($1, 3, 2) + 0; tier = substr($1, 5, 2) + 0
+  is_aft = bay % 4 == 3
+  is_short = tier == 2 && row < 60
+  box = ((is_short ? bay : bay - 2 * is_aft) * 100 + row) * 100 + tier
+  port = row >= 60 || tier >= 82 || (is_short && !is_aft) ? 0 : 1 + box % 254
+  printf "%s BIGU%07d %s P%d\n", $1, box, is_short ? "short" : is_aft ? "aft" : "fore", port
+}' sound.txt > uneven.txt
+"$PROGRAM" pack uneven.txt --out uneven.bay
+"$PROGRAM" depart uneven.bay --out next.bay > returns.txt
+test "$(head -n 1 returns.txt)" = 'P0: 58,500 boxes to put back, 25 covers to close'
+test "$(grep -c ', from ' returns.txt)" = 58500
+"$PROGRAM" stacks next.bay > stacks.txt
+grep -q '^Largest: 60,000 boxes in 118,500 slots' stacks.txt
 
 # With every aft half taken out, each fore half is reported.
 grep -v ' aft ' largest.txt > halves.txt

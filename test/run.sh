@@ -49,12 +49,27 @@ if [ -w /dev/full ]; then
   expect_text err 'the output is incomplete'
 fi
 
+# The plan on departure never replaces the plan on arrival, under any name.
+ln -s petrel.bay link.bay
+expect_exit 2 depart petrel.bay --out link.bay
+cmp petrel.bay again.bay
+
+# It's saved even if the return list can't be printed.
+if [ -w /dev/full ]; then
+  code=0
+  "$PROGRAM" depart petrel.bay --out next.bay > /dev/full 2> err || code=$?
+  test $code = 3
+  expect_text err 'the output is incomplete'
+  expect_exit 0 slots next.bay
+  expect_text out 'voyage DEHAM DKAAR'
+fi
+
 head -c 100 petrel.bay > cut.bay
 expect_exit 2 slots cut.bay
 expect_text err 'cut short'
 
 # No command reads to the end of something that's far too large to be a plan.
-for command in slots stacks lifts compare 'compare --against petrel.bay' 'compare petrel.bay --against'; do
+for command in slots stacks lifts depart compare 'compare --against petrel.bay' 'compare petrel.bay --against'; do
   { head -c 20000000 /dev/zero 2> /dev/null && touch all_read; } | expect_exit 2 $command /dev/stdin
   if [ -e all_read ]; then
     echo "$command: read all 20 MB"
