@@ -4,6 +4,7 @@ import ./containers { Container }
 import ./lifting
 import ./placing { Job, Move }
 import ./plan { Address, Cargo, Cover, Plan }
+import ./problems
 import ./restowing { Staying }
 import ./ship { Piece, Ship }
 
@@ -42,8 +43,16 @@ pub fn Departure.new(loaded: Plan) -> Departure {
 
   starts = ship.section_starts(vessel.pieces)
   steps.sort_by_int(step => rank(step, starts))
-  aboard = boxes_of(untouched) + boxes_of(steps.map(step => step.piece()))
-  Departure { steps, ashore: placed.ashore, next: next_plan(loaded, aboard) }
+  Departure { steps, ashore: placed.ashore, next: carry_out(loaded, untouched, steps) }
+}
+
+// Returns the plan on departure. However the steps were chosen, no unsafe list gets past this.
+fn carry_out(loaded: Plan, untouched: [Piece], steps: [Step]) -> Plan? {
+  lowered = steps.map(step => step.piece())
+  if not lifting.can_lower(lowered, untouched) { panic("nothing is in the return list's way") }
+  next = try next_plan(loaded, boxes_of(untouched) + boxes_of(lowered))
+  if not problems.find(next).is_empty() { panic("the plan on departure has no problems") }
+  next
 }
 
 // A section's covers all rank alike, so they stay in the order that they were opened.
@@ -60,11 +69,14 @@ fn next_plan(loaded: Plan, boxes: [Container]) -> Plan? {
   for box in boxes {
     // The voyage loses its first port, so each of the others is one call sooner.
     whole = Cargo { number: box.number, part: :short, call: box.call - 1 }
-    if box.shape == :long {
-      slots[box.address] = Cargo { ..whole, part: :fore }
-      slots[box.last_slot()] = Cargo { ..whole, part: :aft }
-    } else {
-      slots[box.address] = whole
+    if slots.has(box.address) or slots.has(box.last_slot()) { panic("no two boxes share a slot") }
+    match box.shape {
+      :short => slots[box.address] = whole
+      :long => {
+        slots[box.address] = Cargo { ..whole, part: :fore }
+        slots[box.last_slot()] = Cargo { ..whole, part: :aft }
+      }
+      :lone_fore | :lone_aft => panic("a plan with no problems has no unmatched half")
     }
   }
 

@@ -1,5 +1,4 @@
 import ./model { Model, patchy, sound }
-import ./problems
 import ./quay { Quay }
 import ./samples { sketch }
 import ./work_list

@@ -1,4 +1,4 @@
-// Works out what has to be lifted at a port.
+// Works out what has to be lifted at a port, and whether there's a clear way to put it back.
 part safety
 
 import ./containers { are_halves, is_joined_aft, is_joined_fore, toward_bow, toward_stern }
@@ -89,6 +89,22 @@ spec fn is_needed(pieces: [Piece], moves: [Bool], index: Int, call: Int) -> Bool
 
 spec fn blocks_a_move(piece: Piece, pieces: [Piece], moves: [Bool]) -> Bool {
   any index, other in pieces { moves.get(index) == true and blocks(piece, other) }
+}
+
+// Whether a crane can lower these pieces, in this order, onto a ship that has `aboard` on it.
+pub fn can_lower(pieces: [Piece], aboard: [Piece]) -> Bool {
+  claim result == every step, piece in pieces {
+    (every other in aboard { not blocks(other, piece) })
+      and every earlier in 0..step { not blocks(pieces[earlier], piece) }
+  }
+
+  var clearance = Clearance {}
+  for piece in reverse pieces {
+    if clearance.is_blocked_by(piece) { return false }
+    clearance.keep_clear_above(piece)
+  }
+
+  not aboard.any(piece => clearance.is_blocked_by(piece))
 }
 
 // For each bay and column, the height above which everything has to be cleared. No piece is as high

@@ -62,3 +62,12 @@ test "an unmatched half is given the room of a long box" {
   expect lists(["030082 1 aft A", "010084 2 short B"])[0] == "010084 030082"
   expect lists(["010082 1 aft A", "990082 2 fore A"])[0] == "010082 990082"
 }
+
+test "nothing can be lowered under a box or a closed cover" {
+  [deck, cover, hold] = Ship(sketch([
+    "cover 01-03 00-00", "010002 1 long B", "030082 2 short B",
+  ])).pieces else panic("there are three pieces")
+  expect can_lower([hold, cover, deck], []) and can_lower([deck], [cover, hold])
+  expect not can_lower([hold], [cover]) and not can_lower([hold], [deck])
+  expect not can_lower([cover, hold], []) and not can_lower([deck, cover], [hold])
+}
