@@ -1,12 +1,12 @@
 // Works out what's put back after the lifting list of the voyage's first port, and the plan that
 // the ship then sails with.
-import ./containers { Container }
+import ./containers { Container, fills, is_recorded }
 import ./lifting
 import ./placing { Job, Move }
 import ./plan { Address, Cargo, Cover, Plan }
 import ./problems
 import ./restowing { Staying }
-import ./ship { Piece, Ship }
+import ./ship { Piece, Ship, blocks }
 
 pub type Step = put_back(Move) | close(number: Int, Cover)
 
@@ -22,28 +22,101 @@ pub fn Step.piece(self) -> Piece {
 // tried. `next` is the plan on departure, which is none at the voyage's last port.
 pub data Departure { steps: List<Step>, ashore: List<Container>, next: Plan? }
 
+spec fn times_put_back(steps: [Step], box: Container) -> Int {
+  steps.count(step => step is :put_back(move) and move.box == box)
+}
+
+// Whether each box that was lifted aside is put back once or left ashore, and no other box is.
+spec fn accounts_for(done: Departure, lifted: [Piece]) -> Bool {
+  every box: Container {
+    times_put_back(done.steps, box) + done.ashore.count_of(box)
+      == if box.call > 0 { lifted.count_of(:box(box)) } else { 0 }
+  }
+}
+
+// Whether each cover that was opened is closed once, and no other cover is.
+spec fn closes_just(steps: [Step], lifted: [Piece]) -> Bool {
+  every number: Int {
+    every cover: Cover {
+      steps.count_of(:close(number, cover)) == lifted.count_of(:cover(number, cover))
+    }
+  }
+}
+
+// Whether nothing is set down under a box or a cover that's already there.
+spec fn is_clear(steps: [Step], untouched: [Piece]) -> Bool {
+  every index, step in steps {
+    (every piece in untouched { not blocks(piece, step.piece()) })
+      and every earlier in 0..index { not blocks(steps[earlier].piece(), step.piece()) }
+  }
+}
+
+spec fn sails_on(loaded: Plan, next: Plan) -> Bool {
+  next.ship == loaded.ship and next.covers == loaded.covers and next.voyage == loaded.voyage[1..]
+}
+
 // The plan has to have no problems.
 pub fn Departure.new(loaded: Plan) -> Departure {
+  claim if Ship(loaded) returns vessel and split_by_lifts(vessel) returns (lifted, untouched) {
+    accounts_for(result, lifted)
+      and closes_just(result.steps, lifted)
+      and is_clear(result.steps, untouched)
+  }
+
+  claim if Ship(loaded) returns vessel
+      and split_by_lifts(vessel) returns (_, untouched)
+      and result.next is some(next) {
+    holds_just(next.slots, boxes_of(untouched) + boxes_of(result.steps.map(step => step.piece())))
+  }
+
+  claim (result.next is none) == (loaded.voyage.size == 1)
+  claim if result.next is some(next) { sails_on(loaded, next) and problems.find(next).is_empty() }
+
   vessel = Ship(loaded)
   (lifted, untouched) = split_by_lifts(vessel)
+  placed = placing.place(job_for(loaded, vessel, lifted, untouched))
+  steps = return_list(vessel, placed.moves, lifted)
+  Departure { steps, ashore: placed.ashore, next: carry_out(loaded, untouched, steps) }
+}
+
+fn job_for(loaded: Plan, vessel: Ship, lifted: [Piece], untouched: [Piece]) -> Job {
+  claim every box: Container {
+    result.unmarked.count_of(box) + result.marked.count_of(box)
+      == if box.call > 0 { lifted.count_of(:box(box)) } else { 0 }
+  }
+
   staying = Staying(vessel, 0)
   aside = boxes_of(lifted).filter(box => box.call > 0)
-  placed = placing.place(Job {
+  Job {
     covers: loaded.covers,
     arrived: boxes_of(vessel.pieces),
     untouched: boxes_of(untouched),
     unmarked: aside.filter(box => not staying.needs_new_slot(:box(box))),
     marked: aside.filter(box => staying.needs_new_slot(:box(box))),
-  })
+  }
+}
 
-  var steps = placed.moves.map(move => Step.put_back(move))
-  for piece in lifted {
+fn return_list(vessel: Ship, moves: [Move], lifted: [Piece]) -> List<Step> {
+  claim every box: Container {
+    times_put_back(result, box) == placing.times_moved(moves, box)
+  }
+
+  claim closes_just(result, lifted)
+
+  var steps = moves.map(move => Step.put_back(move))
+  for index, piece in lifted {
+    invariant every box: Container {
+      times_put_back(steps, box) == placing.times_moved(moves, box)
+    }
+
+    invariant closes_just(steps, lifted[..index])
+
     if piece is :cover(number, cover) { steps.push(:close(number, cover)) }
   }
 
   starts = ship.section_starts(vessel.pieces)
   steps.sort_by_int(step => rank(step, starts))
-  Departure { steps, ashore: placed.ashore, next: carry_out(loaded, untouched, steps) }
+  steps
 }
 
 // Returns the plan on departure. However the steps were chosen, no unsafe list gets past this.
@@ -63,7 +136,24 @@ fn rank(step: Step, starts: [Int]) -> Int {
   (area.section(starts) * 100 + piece.height()) * 10_000 + on_tier
 }
 
+// Whether the slots record each of the boxes once, for a voyage that has lost its first port, and
+// nothing else.
+spec fn holds_just(slots: Map<Address, Cargo>, boxes: [Container]) -> Bool {
+  (every box in boxes {
+    box.call > 0 and is_recorded(slots, Container { ..box, call: box.call - 1 })
+  })
+    and (every slot, _ in slots {
+      any box in boxes { fills(box, slot) }
+    })
+    and every later in 0..boxes.size {
+      every earlier in 0..later { boxes[earlier].address != boxes[later].address }
+    }
+}
+
 fn next_plan(loaded: Plan, boxes: [Container]) -> Plan? {
+  claim (result is none) == (loaded.voyage.size == 1)
+  claim if result is some(next) { sails_on(loaded, next) and holds_just(next.slots, boxes) }
+
   if loaded.voyage.size == 1 { return none }
   var slots = Map<Address, Cargo>()
   for box in boxes {
@@ -85,16 +175,31 @@ fn next_plan(loaded: Plan, boxes: [Container]) -> Plan? {
 
 // Returns the pieces of the lifting list, in its order, and the rest.
 fn split_by_lifts(vessel: Ship) -> (List<Piece>, List<Piece>) {
-  lifts = lifting.lifts_at(vessel, 0)
-  is_lifted = Set.of(lifts)
-  var untouched = List<Piece>()
-  for index, piece in vessel.pieces {
-    if not is_lifted.has(index) { untouched.push(piece) }
+  claim if lifting.lifts_at(vessel, 0) returns lifts {
+    every index, piece in vessel.pieces {
+      if lifts.has(index) { result.0.has(piece) } else { result.1.has(piece) }
+    }
   }
 
-  (lifts.map(lift => vessel.pieces[lift]), untouched)
+  claim every piece: Piece {
+    result.0.count_of(piece) + result.1.count_of(piece) == vessel.pieces.count_of(piece)
+  }
+
+  lifts = Set.of(lifting.lifts_at(vessel, 0))
+  var lifted = List<Piece>(), untouched = List<Piece>()
+  for index, piece in vessel.pieces {
+    invariant every other: Piece {
+      lifted.count_of(other) + untouched.count_of(other) == vessel.pieces[..index].count_of(other)
+    }
+
+    if lifts.has(index) { lifted.push(piece) } else { untouched.push(piece) }
+  }
+
+  (lifted, untouched)
 }
 
 fn boxes_of(pieces: [Piece]) -> List<Container> {
+  claim every box: Container { result.count_of(box) == pieces.count_of(:box(box)) }
+
   pieces.filter_map(piece => if piece is :box(box) { box } else { none })
 }

@@ -99,7 +99,15 @@ pub fn can_lower(pieces: [Piece], aboard: [Piece]) -> Bool {
   }
 
   var clearance = Clearance {}
-  for piece in reverse pieces {
+  for step, piece in reverse pieces {
+    invariant every other: Piece {
+      intrudes(clearance, other) == any later in step..pieces.size { blocks(other, pieces[later]) }
+    }
+
+    invariant every later in step..pieces.size {
+      every earlier in step..later { not blocks(pieces[earlier], pieces[later]) }
+    }
+
     if clearance.is_blocked_by(piece) { return false }
     clearance.keep_clear_above(piece)
   }

@@ -201,7 +201,46 @@ fn print_lifts(file: cli.File, only_port: Text?) -> Outcome {
   outcome
 }
 
+spec fn is_reported_ashore(name: Str) -> Bool {
+  any io.print_error(line) returned _ { line.ends_with("no slot for {name}") }
+}
+
+fn report_ashore(file: cli.File, names: [Text]) {
+  claim every name in names { is_reported_ashore(name) }
+
+  for name in names { io.print_error("bayplan: {file}: no slot for {name}") }
+}
+
 fn depart(file: cli.File, out: cli.File?) -> Outcome {
+  // Nothing is worked out, and so nothing is printed or saved, for a plan with problems.
+  claim before Departure.new(given) {
+    last read_plan(file) returned whole and identical(given, whole) and not was_a_problem_found()
+  }
+
+  // What's printed and saved is that departure's, and each box with no slot is reported first.
+  claim before work_list.show_returns(steps, voyage) {
+    last Departure.new(whole) returned done and steps == done.steps and voyage == whole.voyage
+  }
+
+  claim never uses Stdout except [print]
+  claim before print(text) { last work_list.show_returns returned text }
+  claim before save_plan(target, next) {
+    would_overwrite(file, target) returned false
+      and last Departure.new(_) returned done
+      and identical(done.next, next)
+  }
+
+  claim before print(_) {
+    last Departure.new(whole) returned done
+      and every box in done.ashore { is_reported_ashore(box.describe(whole.voyage)) }
+  }
+
+  claim if succeeds {
+    last Departure.new(_) returned done and (result == :left_ashore) == not done.ashore.is_empty()
+  }
+
+  claim if succeeds { print returned _ and (out is none or save_plan returned _) }
+
   loaded = read_plan(file)
   if report_problems(file, loaded) == :flawed {
     fail bad_input("{file}: its problems have to be mended before the ship can depart")
@@ -216,9 +255,7 @@ fn depart(file: cli.File, out: cli.File?) -> Outcome {
   }
 
   leaving = Departure(loaded)
-  for box in leaving.ashore {
-    io.print_error("bayplan: {file}: no slot for {box.describe(loaded.voyage)}")
-  }
+  report_ashore(file, leaving.ashore.map(box => box.describe(loaded.voyage)))
 
   // The plan is saved first, so that nobody works from a list whose plan couldn't be.
   if out is some(target) {

@@ -21,7 +21,16 @@ pub data Job {
   marked: List<Container>,
 }
 
+pub spec fn times_moved(moves: [Move], box: Container) -> Int {
+  moves.count(move => move.box == box)
+}
+
 pub fn place(job: Job) -> Placing {
+  claim every box: Container {
+    times_moved(result.moves, box) + result.ashore.count_of(box)
+      == job.unmarked.count_of(box) + job.marked.count_of(box)
+  }
+
   var piles = Piles {}
   for box in job.untouched { piles.add(box) }
   returns = return_to_own_stacks(edit piles, job.unmarked)
@@ -70,8 +79,15 @@ fn Piles.first_call_under(self, cover: Cover) -> Int {
 }
 
 fn return_to_own_stacks(edit piles: Piles, boxes: [Container]) -> List<Move> {
+  claim every box: Container { times_moved(result, box) == boxes.count_of(box) }
+
   var moves = List<Move>()
-  for box in boxes.sorted_by(box => (box.shape == :long, -box.call, box.address.tier)) {
+  in_turn = boxes.sorted_by(box => (box.shape == :long, -box.call, box.address.tier))
+  for index, box in in_turn {
+    invariant every other: Container {
+      times_moved(moves, other) == in_turn[..index].count_of(other)
+    }
+
     move = Move { box, to: Address { ..box.address, tier: piles.at(box.address).next_tier } }
     piles.add(move.placed())
     moves.push(move)
@@ -123,8 +139,18 @@ fn Opening.rank(self, box: Container) -> (Bool, Int, Int, Int, Int) {
 // The latest port goes first, so a box that's placed here is never earlier cargo for one that
 // follows, and no `first_call` has to change.
 fn find_new_slots(take openings: List<Opening>, boxes: [Container]) -> Placing {
+  claim every box: Container {
+    times_moved(result.moves, box) + result.ashore.count_of(box) == boxes.count_of(box)
+  }
+
   var placing = Placing { moves: [], ashore: [] }
-  for box in boxes.sorted_by(box => -box.call) {
+  in_turn = boxes.sorted_by(box => -box.call)
+  for index, box in in_turn {
+    invariant every other: Container {
+      times_moved(placing.moves, other) + placing.ashore.count_of(other)
+        == in_turn[..index].count_of(other)
+    }
+
     best = openings.find_min_by(opening => opening.rank(box)) else {
       placing.ashore.push(box)
       continue
