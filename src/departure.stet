@@ -12,6 +12,13 @@ pub type Step = put_back(Move) | close(number: Int, Cover)
 
 // What the step sets down, and where.
 pub fn Step.piece(self) -> Piece {
+  // Only a box's slot changes.
+  claim if self is :put_back(move) {
+    result is :box(box)
+      and (box.address, box.number, box.shape, box.call)
+        == (move.to, move.box.number, move.box.shape, move.box.call)
+  }
+
   match self {
     :put_back(move) => :box(move.placed())
     :close(number, cover) => :cover(number, cover)
@@ -51,6 +58,34 @@ spec fn is_clear(steps: [Step], untouched: [Piece]) -> Bool {
   }
 }
 
+// Whether the first slot is anywhere below the second in its stack.
+spec fn is_under(lower: Address, slot: Address) -> Bool {
+  lower.bay == slot.bay
+    and lower.row == slot.row
+    and lower.tier < slot.tier
+    and (slot.tier <= 80 or lower.tier >= 82)
+}
+
+// Whether the slot has a box in it before that step.
+spec fn is_filled(steps: [Step], untouched: [Piece], index: Int, slot: Address) -> Bool {
+  (any piece in untouched { piece.is_in_slot(slot) })
+    or any earlier, step in steps { earlier < index and step.piece().is_in_slot(slot) }
+}
+
+// The harm that a return list could do is to let go of a box in the air. So when one is set down,
+// every slot from there to the hold's floor or the deck has to be filled already.
+spec fn leaves_no_gap(steps: [Step], untouched: [Piece]) -> Bool {
+  every index, step in steps {
+    every slot: Address {
+      every lower: Address {
+        if step.piece().is_in_slot(slot) and is_under(lower, slot) {
+          is_filled(steps, untouched, index, lower)
+        }
+      }
+    }
+  }
+}
+
 spec fn sails_on(loaded: Plan, next: Plan) -> Bool {
   next.ship == loaded.ship and next.covers == loaded.covers and next.voyage == loaded.voyage[1..]
 }
@@ -67,6 +102,7 @@ pub fn Departure.new(loaded: Plan) -> Departure {
       and split_by_lifts(vessel) returns (_, untouched)
       and result.next is some(next) {
     holds_just(next.slots, boxes_of(untouched) + boxes_of(result.steps.map(step => step.piece())))
+      and leaves_no_gap(result.steps, untouched)
   }
 
   claim (result.next is none) == (loaded.voyage.size == 1)
@@ -121,10 +157,14 @@ fn return_list(vessel: Ship, moves: [Move], lifted: [Piece]) -> List<Step> {
 
 // Returns the plan on departure. However the steps were chosen, no unsafe list gets past this.
 fn carry_out(loaded: Plan, untouched: [Piece], steps: [Step]) -> Plan? {
+  claim if result is not none { leaves_no_gap(steps, untouched) }
+
   lowered = steps.map(step => step.piece())
   if not lifting.can_lower(lowered, untouched) { panic("nothing is in the return list's way") }
-  next = try next_plan(loaded, boxes_of(untouched) + boxes_of(lowered))
+  boxes = boxes_of(untouched) + boxes_of(lowered)
+  next = try next_plan(loaded, boxes)
   if not problems.find(next).is_empty() { panic("the plan on departure has no problems") }
+  proof fills_the_gap(next, untouched, steps, boxes)
   next
 }
 
@@ -202,4 +242,39 @@ fn boxes_of(pieces: [Piece]) -> List<Container> {
   claim every box: Container { result.count_of(box) == pieces.count_of(:box(box)) }
 
   pieces.filter_map(piece => if piece is :box(box) { box } else { none })
+}
+
+// In a plan with no problems, some box fills the lower slot. That box can't come later in the list,
+// since it would be set down under this one.
+proof fn fills_the_gap(next: Plan, untouched: [Piece], steps: [Step], boxes: [Container]) {
+  require problems.find(next) returns _, problems.find(next).is_empty()
+  require holds_just(next.slots, boxes), is_clear(steps, untouched)
+  require every step in steps {
+    if step.piece() is :box(box) { boxes.has(box) }
+  }
+
+  require every box in boxes {
+    untouched.has(:box(box)) or any step in steps { step.piece() == :box(box) }
+  }
+
+  claim leaves_no_gap(steps, untouched)
+
+  prove every index, step in steps {
+    every slot: Address {
+      every lower: Address {
+        if step.piece().is_in_slot(slot) and is_under(lower, slot) {
+          is_filled(steps, untouched, index, lower)
+        }
+      }
+    }
+  } by {
+    if step.piece().is_in_slot(slot) and is_under(lower, slot) {
+      prove next.slots.has(slot)
+      problems.nothing_floats_unreported(next, slot, lower)
+      prove next.slots.has(lower)
+      if boxes.first_where(box => fills(box, lower)) is some(below) {
+        prove blocks(step.piece(), :box(below))
+      }
+    }
+  }
 }
