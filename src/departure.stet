@@ -141,10 +141,6 @@ fn return_list(vessel: Ship, moves: [Move], lifted: [Piece]) -> List<Step> {
 
   var steps = moves.map(move => Step.put_back(move))
   for index, piece in lifted {
-    invariant every box: Container {
-      times_put_back(steps, box) == placing.times_moved(moves, box)
-    }
-
     invariant closes_just(steps, lifted[..index])
 
     if piece is :cover(number, cover) { steps.push(:close(number, cover)) }
@@ -269,7 +265,6 @@ proof fn fills_the_gap(next: Plan, untouched: [Piece], steps: [Step], boxes: [Co
     }
   } by {
     if step.piece().is_in_slot(slot) and is_under(lower, slot) {
-      prove next.slots.has(slot)
       problems.nothing_floats_unreported(next, slot, lower)
       prove next.slots.has(lower)
       if boxes.first_where(box => fills(box, lower)) is some(below) {

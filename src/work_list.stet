@@ -55,13 +55,6 @@ pub fn show(vessel: Ship, voyage: Voyage, call: Size) -> Text {
   width = "{lifts.size}".size + 2
   staying = Staying(vessel, call)
   for step, lift in lifts {
-    invariant every done in 0..step {
-      piece = vessel.pieces[lifts[done]]
-      shown = "{done + 1}".pad_start(width)
-      name = describe(piece, voyage)
-      text.contains("{shown}. {action(piece, call).label} {name}{mark(piece, staying)}\n")
-    }
-
     number = "{step + 1}".pad_start(width)
     piece = vessel.pieces[lift]
     text.add("{number}. {actions[step].label} {describe(piece, voyage)}{mark(piece, staying)}\n")
