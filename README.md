@@ -1,9 +1,9 @@
 # Container Bay Plan Reader
 
 `bayplan` reads ship loading plans that record a ship as short slots. It joins the halves of long
-containers, rebuilds the stacks and hatch covers, and lists what has to be lifted at each port. It
-replaces the reader in the C module legacy/bayfile.c, which it still calls, in a sandbox, to pack
-plans and to compare the two readers. legacy/bayfile.h has the file's layout.
+containers, rebuilds the stacks and hatch covers, and lists what has to be lifted at each port and
+put back afterward. It replaces the reader in the C module legacy/bayfile.c, which it still calls, in a
+sandbox, to pack plans and to compare the two readers. legacy/bayfile.h has the file's layout.
 
 ## Running it
 Building needs a C compiler. Keep the folder bayplan.foreign beside the program.
@@ -14,8 +14,9 @@ Building needs a C compiler. Keep the folder bayplan.foreign beside the program.
     tmp/bayplan compare tmp/petrel.bay                         # both readers, slot by slot
     tmp/bayplan stacks tmp/petrel.bay                          # whole boxes, stacks and covers
     tmp/bayplan lifts tmp/petrel.bay --port NLRTM              # leave out --port for every port
+    tmp/bayplan depart tmp/petrel.bay --out tmp/next.bay       # put boxes back, and save the plan
 
-The last of those prints:
+That `lifts` prints:
 
     NLRTM: 2 boxes to discharge, 2 to lift aside, 1 cover to open
       1. discharge  020284 CMAU3000020 long for NLRTM
@@ -26,23 +27,40 @@ The last of those prints:
 
 A whole long box that's lifted aside "needs a new slot" if it can't go back level, because more boxes
 stay on board under one of its ends than under the other. For a box on deck, only those on deck count.
-The mark isn't a problem of the plan, and doesn't change the exit code. A file can't say where the box
-went, so later lists still take it to be in its own stack, name it by its slot in the plan, and decide
-afresh whether to mark it.
+The mark isn't a problem of the plan, and doesn't change the exit code. `lifts` doesn't move the box, so
+its lists for later ports still take it to be in its own stack, name it by its slot in the plan, and
+decide afresh whether to mark it. To get lists that know where it went, use `depart`.
+
+`depart` takes the lifting list of the voyage's first port as done, and prints the return list:
+
+    NLRTM: 2 boxes to put back, 1 cover to close
+      1. close      cover 1, bays 01-03 rows 02-00
+      2. put back   020282 CMAU3000014 long for DKAAR
+      3. put back   020284 HLXU2000017 long for DEHAM, from 020004
+
+An unmarked box goes back into its own stack, short boxes first and the latest port lowest. A marked
+one goes to the nearest stack that has room, and if it can, to one where it's over no cargo for an
+earlier port. NOTES.md has the exact order. If there's no slot, the box stays ashore. It's reported on
+standard error and left out of the list and the saved plan, and the exit code is 5.
+
+`--out NEXT` saves the plan on departure, whose voyage begins at the next port, so you can go on port
+by port with `lifts NEXT` and `depart NEXT`. It's refused if NEXT is the plan itself, and at the
+voyage's last port, since a file needs a port.
 
 `compare PLAN --against OTHER` gives the new reader a second file, to show how two plans differ.
 
 Every command first reports the plan's problems on standard error, such as covers that overlap,
-unmatched halves and unsupported boxes, and then does its job. To mend a plan, edit what `slots` prints
-and pack it again.
+unmatched halves and unsupported boxes, and then does its job, except that `depart` refuses a plan
+with problems. To mend a plan, edit what `slots` prints and pack it again.
 
 | Exit code | Meaning |
 |-|-|
 | 0 | All is well |
 | 1 | The job was done, but the plan has problems |
-| 2 | The command line is wrong, or a file can't be read or is damaged |
+| 2 | The command line is wrong, a file can't be read or is damaged, or `depart` refuses the plan |
 | 3 | The output couldn't be written |
 | 4 | `compare` found a difference |
+| 5 | `depart` did its job, but a box had no slot and stays ashore |
 
 ## Listings
 A listing has the ship, then its ports in order of call, and then covers and filled slots in any
@@ -60,11 +78,14 @@ name a long box by the even bay between its halves. From left to right, rows go 
 03 …. Tiers are even, from 02 in the hold and from 82 on deck. A cover gives its first and last bays,
 and its leftmost and rightmost rows.
 
-A file doesn't give the shape of the ship, which sets two limits:
+A file doesn't give the shape of the ship, which sets three limits:
 - Every stack in the hold starts at tier 02. A hold whose floor steps up has to be numbered from its
   own floor in each stack, or the lowest box on a step is reported as unsupported.
 - A file doesn't say where the deck is solid, so a deck box with no cover is reported only if there's
   cargo straight below it. One over an empty part of an open hold passes as sound.
+- `depart` puts a marked box only on top of what's left of a stack that had a long box on arrival, even
+  if that's nothing, on deck or in the hold. It has to lie level, and no higher than that stack stood on
+  arrival. So a box may be left ashore although the real ship has room for it.
 
 ## What's proved
 The proofs begin at the plan that a reader returns. That it's what the file holds is only tested, and
@@ -101,6 +122,23 @@ matching halves.
 - In a plan with no problems, those are exactly the boxes that would tilt if the boxes that stay were
   stowed again from the bottom up, leaving out any that tilt. Each port starts from the plan's stacks.
 
+**Departure.** src/departure_rules.stet has the terms of these.
+- Each box that was lifted aside is either put back once, with its number, length and port, or found to
+  have no slot. Each cover that was opened is closed once. The return list has nothing else.
+- The departure plan holds just the boxes that were never lifted and those that were put back, each
+  once and in its slot. It has the same ship and covers, and the voyage without its first port.
+- `depart` goes on only with a plan that has no problems. It prints the list that was worked out for
+  that plan, after it has passed each box with no slot to standard error. With `--out`, it passes that
+  departure's plan to be saved, and only after finding that NEXT isn't the plan itself.
+
+These rules are checked on every call, before anything is printed or saved, and it's proved that no
+list or plan gets past the check if it breaks one. That the check never stops the command is only
+tested.
+- No box or cover is set down under one that's already there. So no box goes under a closed cover, and
+  an opened cover is closed before anything stands on it.
+- No box is set down with an empty slot between it and the hold's floor or the deck.
+- No two boxes get the same slot, and the departure plan has no problems.
+
 **Stacks.** Each box is put in exactly one stack. A stack's bays are just those that its boxes tie
 together, and no two stacks overlap. A cover is taken to meet a box or a stack just when it lies
 across one of its slots.
@@ -119,12 +157,18 @@ its size. That the largest plan fits the limit is only tested.
 - A list's heading, its order from bow to stern, and that its text has its lines in order and no
   others. A model crane follows the printed lists on generated ships, which have unmatched halves,
   gaps and up to 12 covers. It also follows what the command prints for 12 such ships.
+- Which slot a box is put back in, that it's left ashore only if there's none, and the return list's
+  order, counts and words. On generated ships, the whole list is compared with a plain model's, and a
+  model crane follows it and has to end with the departure plan. The same is done with what the
+  command prints and saves for 12 such ships.
 - The order, counts and text of `stacks`, which is compared whole with a plain model's.
 - Listings and comparisons.
 - That `pack` saves the whole of its listing, never overwrites that listing, and leaves the old file
-  or the new one if it's cut off.
+  or the new one if it's cut off. That `depart` saves the whole of its plan in the same way, and refuses
+  `--out` at the last port.
 - The largest plan, of 245,000 slots. Timed by hand, each command takes under a second on it, except
-  that the lists for all 255 ports take a few seconds.
+  that the lists for all 255 ports take a few seconds, and `depart` about one second when it has
+  58,500 marked boxes to place.
 
 Only the reader is proved not to crash. Elsewhere, a bad index or an overflow that the compiler can't
 rule out is checked at run time, and would stop the command. If standard error can't be written, the
