@@ -225,7 +225,8 @@ fn depart(file: cli.File, out: cli.File?) -> Outcome {
   claim never uses Stdout except [print]
   claim before print(text) { last work_list.show_returns returned text }
   claim before save_plan(target, next) {
-    would_overwrite(file, target) returned false
+    identical(out, target)
+      and would_overwrite(file, target) returned false
       and last Departure.new(_) returned done
       and identical(done.next, next)
   }
