@@ -1,12 +1,16 @@
 # Notes
 
 ## Open questions
-None.
+- What should `lifts --bays` do when the bays end inside a cover or a long box? The ticket leaves the
+  rest of the ship to other cranes, but then a list could open a cover with a box still on it, or lift
+  a box from under another, against rule 2. So the list also has whatever is above its own lifts, even
+  outside its bays. Such a lift is in the neighboring crane's list too, and so is a due long box with
+  an end in each crane's bays. Would the owner rather have such bays refused?
 
 ## Rules that must always hold
 1. A long container counts as one box and one lift.
 2. No lifting list moves a box while another rests on it or a closed hatch covers it, and no cover is
-   opened while a box stands on it.
+   opened while a box stands on it. That goes for a crane's list too, followed by itself.
 3. A port's list reaches all of its cargo, and moves nothing that isn't in the way.
 4. Unmatched halves and unsupported boxes are always reported.
 5. The new reader finds in every slot what the C reader finds, and refuses the files that it refuses.
@@ -19,6 +23,8 @@ None.
    opened cover before anything stands on it.
 10. The departure plan is just what the lifting list and the return list leave on board, and has no
     problems.
+11. A crane's list misses no box that's due in its bays at that port.
+12. A crane's list has no lift that the port's whole list doesn't have.
 
 ## Other rules
 - Halves match if a fore half and an aft half have the same number, row and tier, and the aft one is
@@ -42,6 +48,10 @@ None.
   These lines come in the covers' order, before that plan's slot problems.
 - A lifting list goes from bow to stern, a section at a time, and from the top down in each section.
   Bays are in one section if a cover or a long box ties them together.
+- A crane's own lifts are those of the port's list that lie wholly in its bays, and each due box with
+  a slot in them. An unmatched half lies in just its own slot for this. A cover, or a long box to lift
+  aside, that's only partly in the bays is listed just if it's above another of the crane's lifts.
+- `--bays` needs both digits, so `5-7` is refused, although a listing's cover may be written that way.
 - `lifts` takes a box that's lifted aside to go back into its own stack, in the same order, and nothing
   new to be loaded. So it can be in the way again, and keeps its name even if it now stands lower.
 - A return list has the sections of the ship as it arrived, and goes from the bottom up in each: hold,
