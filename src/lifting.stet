@@ -1,6 +1,7 @@
 // Works out what has to be lifted at a port, and whether there's a clear way to put it back.
 part safety
 
+import ./bays { Bays }
 import ./containers { are_halves, is_joined_aft, is_joined_fore, toward_bow, toward_stern }
 import ./plan { Address, Bay, Plan, Row, lies_across }
 import ./ship { Area, Piece, Ship, blocks }
@@ -37,6 +38,15 @@ pub fn lifts_at(vessel: Ship, call: Int) -> List<Size> {
   indexes_of_true(must_move(vessel, call))
 }
 
+// Returns the share of those lifts that falls to the crane on these bays. Where the bays end inside
+// a cover or a long box, something outside them can be above one of the crane's own lifts. That's
+// in the share too, so that the crane never has to count on another having lifted it.
+pub fn share_of(vessel: Ship, call: Int, bays: Bays) -> List<Size> {
+  whole = must_move(vessel, call)
+  own = List.filled_by(whole.size, index => whole[index] and bays.owns(vessel.pieces[index], call))
+  indexes_of_true(with_blockers(vessel, call, own))
+}
+
 fn indexes_of_true(flags: [Bool]) -> List<Size> {
   claim every index in result { index < flags.size and flags[index] }
   claim every index, flag in flags {
@@ -55,25 +65,33 @@ fn indexes_of_true(flags: [Bool]) -> List<Size> {
   indexes
 }
 
-// Goes through the pieces from the bottom up, so that each is decided after all that it blocks.
 fn must_move(vessel: Ship, call: Int) -> List<Bool> {
+  with_blockers(vessel, call, vessel.pieces.map(piece => piece.is_due(call)))
+}
+
+// Adds to the wanted pieces all that has to be lifted to reach them. It goes through the pieces
+// from the bottom up, so that each is decided after all that it blocks.
+fn with_blockers(vessel: Ship, call: Int, wanted: [Bool]) -> List<Bool> {
+  require wanted.size == vessel.pieces.size
   claim result.size == vessel.pieces.size
   claim every index in 0..result.size {
-    result[index] == is_needed(vessel.pieces, result, index, call)
+    result[index] == (wanted[index] or is_in_the_way(vessel.pieces, result, index, call))
   }
 
   var moves = List.filled(vessel.pieces.size, false), clearance = Clearance {}
   for index, piece in reverse vessel.pieces {
     // A decision stands, since by the ship's order a piece blocks none of those still to be
     // decided.
-    invariant every i in index..moves.size { moves[i] == is_needed(vessel.pieces, moves, i, call) }
+    invariant every i in index..moves.size {
+      moves[i] == (wanted[i] or is_in_the_way(vessel.pieces, moves, i, call))
+    }
 
     // The clearance answers for all of the pieces that move so far.
     invariant every other: Piece {
       intrudes(clearance, other) == blocks_a_move(other, vessel.pieces, moves)
     }
 
-    if piece.is_due(call) or (piece.is_aboard(call) and clearance.is_blocked_by(piece)) {
+    if wanted[index] or (piece.is_aboard(call) and clearance.is_blocked_by(piece)) {
       moves[index] = true
       clearance.keep_clear_above(piece)
     }
@@ -82,9 +100,9 @@ fn must_move(vessel: Ship, call: Int) -> List<Bool> {
   moves
 }
 
-spec fn is_needed(pieces: [Piece], moves: [Bool], index: Int, call: Int) -> Bool {
+spec fn is_in_the_way(pieces: [Piece], moves: [Bool], index: Int, call: Int) -> Bool {
   piece = pieces.get(index) else return false
-  piece.is_due(call) or (piece.is_aboard(call) and blocks_a_move(piece, pieces, moves))
+  piece.is_aboard(call) and blocks_a_move(piece, pieces, moves)
 }
 
 spec fn blocks_a_move(piece: Piece, pieces: [Piece], moves: [Bool]) -> Bool {

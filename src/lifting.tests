@@ -1,18 +1,27 @@
 import ./samples { sketch }
 
-// The list for each port, with boxes by their addresses.
+// Boxes are named by their addresses.
+fn names(vessel: Ship, lifts: [Size]) -> Text {
+  lifts
+    .map(lift => match vessel.pieces[lift] {
+      :box(box) => "{box.address}"
+      :cover(number, _) => "cover{number}"
+    })
+    .join(" ")
+}
+
+// The list for each port.
 fn lists(lines: [Str]) -> List<Text> {
-  loaded = sketch(lines)
-  vessel = Ship(loaded)
-  List.filled_by(
-    3,
-    call => lifts_at(vessel, call)
-      .map(lift => match vessel.pieces[lift] {
-        :box(box) => "{box.address}"
-        :cover(number, _) => "cover{number}"
-      })
-      .join(" "),
-  )
+  vessel = Ship(sketch(lines))
+  List.filled_by(3, call => names(vessel, lifts_at(vessel, call)))
+}
+
+// Each crane's list for the first port.
+fn shares(lines: [Str], cranes: [Str]) -> List<Text> {
+  vessel = Ship(sketch(lines))
+  cranes.map(text => {
+    names(vessel, share_of(vessel, 0, Bays.read(text) else panic("{text} isn't a run of bays")))
+  })
 }
 
 test "cargo that's stowed in order needs nothing lifted aside" {
@@ -70,4 +79,38 @@ test "nothing can be lowered under a box or a closed cover" {
   expect can_lower([hold, cover, deck], []) and can_lower([deck], [cover, hold])
   expect not can_lower([hold], [cover]) and not can_lower([hold], [deck])
   expect not can_lower([cover, hold], []) and not can_lower([deck, cover], [hold])
+}
+
+test "a crane gets the lifts in its bays, and leaves the others" {
+  expect shares(
+    ["cover 01-03 00-00", "010002 1 short A", "030082 2 short B", "050082 3 short A"],
+    ["01-03", "05-05", "07-99", "01-99"],
+  ) == ["030082 cover1 010002", "050082", "", "030082 cover1 010002 050082"]
+}
+
+test "a crane clears the whole of a cover that it has to open, and no other" {
+  expect shares(
+    ["cover 01-05 00-00", "010002 1 short A", "050082 2 short B"],
+    ["01-01", "03-03", "05-05"],
+  ) == ["050082 cover1 010002", "", "050082"]
+}
+
+test "a crane clears both ends of a long box in its way, but takes nothing from under it" {
+  expect shares(
+    ["010082 1 short A", "030082 2 short A", "010084 3 long B", "030086 4 short B"],
+    ["01-01", "03-03"],
+  ) == ["030086 010084 010082", "030086 010084 030082"]
+}
+
+test "a long box across two cranes' bays is in both lists only if it's due or in both their ways" {
+  cranes = ["01-03", "05-07"]
+  expect shares(["030082 1 long A"], cranes) == ["030082", "030082"]
+  expect shares(["030082 1 short B", "050082 2 short A", "030084 3 long B"], cranes)
+    == ["", "030084 050082"]
+}
+
+test "an unmatched half falls to the crane on its own slot, and still blocks like a long box" {
+  cranes = ["01-03", "05-07"]
+  expect shares(["030082 1 fore A", "050084 2 short B"], cranes) == ["050084 030082", "050084"]
+  expect shares(["030082 1 short A", "050084 2 aft B"], cranes) == ["050084 030082", "050084"]
 }

@@ -1,0 +1,39 @@
+// The run of bays that one crane works, and which lifts are its own.
+import ./listing
+import ./plan { Bay }
+import ./ship { Piece }
+
+// Both ends are included.
+pub data Bays { first: Bay, last: Bay } where first <= last
+
+pub Bays is Shown {
+  fn text(self) -> Text { listing.range(@first, @last) }
+}
+
+pub Bays is FromText {
+  misfit = "must be two odd bays in order, of two digits each, as in 05-07"
+
+  fn read(text: Str) -> Bays? {
+    (from, some(to)) = text.cut('-') else return none
+    (first, last) = (try parse_bay(from), try parse_bay(to))
+    if first <= last { Bays { first, last } } else { none }
+  }
+}
+
+fn parse_bay(digits: Str) -> Bay? {
+  if digits.size == 2 { Bay.of(try digits.parse_digits(10)) } else { none }
+}
+
+fn Bays.has(self, bay: Bay) -> Bool { @first <= bay <= @last }
+
+// Whether lifting this piece is the work of the crane on these bays. One that's only partly in them
+// is left to the crane that needs it out of the way, unless it's due.
+pub fn Bays.owns(self, piece: Piece, call: Int) -> Bool {
+  match piece {
+    :box(box) => {
+      (has_fore, has_aft) = (@has(box.address.bay), @has(box.last_bay()))
+      if piece.is_due(call) { has_fore or has_aft } else { has_fore and has_aft }
+    }
+    :cover(_, cover) => @has(cover.first_bay) and @has(cover.last_bay)
+  }
+}
