@@ -1,6 +1,7 @@
 // The bayplan command. This is the only module that reads files or prints.
 import cli
 import io
+import ./bays { Bays }
 import ./comparison
 import ./departure { Departure }
 import ./legacy { Legacy }
@@ -33,6 +34,7 @@ data Compare {
 
 data Lifts {
   port_name: Text?,  // list only this port
+  bays: Bays?,       // list only the work of the crane on these bays, such as 05-07
 }
 
 data Depart {
@@ -42,7 +44,7 @@ data Depart {
 Options is cli.Cli { command as "COMMAND" }
 Pack is cli.Cli { out as "--out PLAN" }
 Compare is cli.Cli { against as "--against OTHER" }
-Lifts is cli.Cli { port_name as "--port NAME" }
+Lifts is cli.Cli { port_name as "--port NAME", bays as "--bays FIRST-LAST" }
 Depart is cli.Cli { out as "--out NEXT" }
 
 table Outcome | exit_code: u8 {
@@ -158,14 +160,16 @@ spec fn is_list_printed(call: Int) -> Bool {
   any work_list.show(call: shown) returned text { shown == call and print(text) returned _ }
 }
 
-fn print_lifts(file: cli.File, only_port: Text?) -> Outcome {
-  // Each list is made from the whole of the plan that was read, for a port that was asked for.
-  claim before work_list.show(shown, voyage, call) {
+fn print_lifts(file: cli.File, only_port: Text?, only_bays: Bays?) -> Outcome {
+  // Each list is made from the whole of the plan that was read, for a port and the bays that were
+  // asked for.
+  claim before work_list.show(shown, voyage, call, shown_bays) {
     last read_plan(file) returned whole
       and shown.matches(whole)
       and voyage == whole.voyage
       and call < voyage.size
       and (only_port is none or only_port == voyage[call])
+      and shown_bays == only_bays
   }
 
   // Those lists are all that's printed, and none is left out.
@@ -187,7 +191,7 @@ fn print_lifts(file: cli.File, only_port: Text?) -> Outcome {
     call = loaded.voyage.find_where(name => name == wanted) else fail bad_input(
       "{file}: {wanted} isn't on the voyage, which is {loaded.voyage.join(" ")}"
     )
-    print(work_list.show(vessel, loaded.voyage, call))
+    print(work_list.show(vessel, loaded.voyage, call, only_bays))
     return outcome
   }
 
@@ -195,7 +199,7 @@ fn print_lifts(file: cli.File, only_port: Text?) -> Outcome {
     invariant every earlier in 0..call { is_list_printed(earlier) }
 
     if call > 0 { print("\n") }
-    print(work_list.show(vessel, loaded.voyage, call))
+    print(work_list.show(vessel, loaded.voyage, call, only_bays))
   }
 
   outcome
@@ -343,7 +347,7 @@ fn run(command: Command) -> Outcome {
     :pack(source, options) => pack(source, options.out)
     :slots(file) => print_plan(file, listing.show)
     :stacks(file) => print_plan(file, stacks.show)
-    :lifts(file, options) => print_lifts(file, options.port_name)
+    :lifts(file, options) => print_lifts(file, options.port_name, options.bays)
     :depart(file, options) => depart(file, options.out)
     :compare(file, options) => if options.against is some(other) {
       compare_files(file, other)

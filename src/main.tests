@@ -63,6 +63,7 @@ test "a file that's missing or isn't a plan is refused" with scenarios {
 test "an option that's given twice is refused, and nothing is printed or saved" with scenarios {
   (command, option) = each(
     ("lifts small.bay --port NLRTM --port DEHAM", "--port"),
+    ("lifts small.bay --bays 01-03 --bays 05-07", "--bays"),
     ("compare small.bay --against small.txt --against small.bay", "--against"),
     ("pack small.txt --out one.bay --out two.bay", "--out"),
     ("depart small.bay --out one.bay --out two.bay", "--out"),
@@ -176,6 +177,141 @@ test "lifts lists every port of the voyage, or one" with scenarios {
 
     expect run_command("lifts small.bay --port GBFXT")
       == refusal("small.bay: GBFXT isn't on the voyage, which is NLRTM DEHAM")
+  })
+}
+
+const fulmar_listing = """
+  ship Grey Fulmar
+  voyage NLRTM DEHAM DKAAR
+  cover 01-03 02-01
+  cover 05-07 02-01
+  cover 09-09 02-01
+  010002 MSKU1000016 short NLRTM
+  030002 MSKU1000021 short DKAAR
+  010004 HLXU2000017 fore DEHAM
+  030004 HLXU2000017 aft DEHAM
+  010282 CMAU3000014 fore DKAAR
+  030282 CMAU3000014 aft DKAAR
+  010284 CMAU3000020 fore NLRTM
+  030284 CMAU3000020 aft NLRTM
+  050002 OOLU5000016 short DKAAR
+  050182 OOLU5000021 fore NLRTM
+  070182 OOLU5000021 aft NLRTM
+  050184 OOLU5000037 fore DKAAR
+  070184 OOLU5000037 aft DKAAR
+  090002 TGHU4000011 short NLRTM
+  090004 TGHU4000027 short DEHAM
+  090282 TGHU4000032 short DKAAR
+
+  """
+
+test "lifts gives a crane its share of every port's list, or of one" with scenarios {
+  with_tool(() => {
+    write_file("a.txt", fulmar_listing)
+    expect run_command("pack a.txt --out a.bay") == CommandResult {}
+    expect run_command("lifts a.bay --bays 01-03") == CommandResult {
+      stdout: """
+        NLRTM, bays 01-03: 2 boxes to discharge, 2 to lift aside, 1 cover to open
+          1. discharge  020284 CMAU3000020 long for NLRTM
+          2. lift aside 020282 CMAU3000014 long for DKAAR
+          3. open       cover 1, bays 01-03 rows 02-01
+          4. lift aside 020004 HLXU2000017 long for DEHAM, needs a new slot
+          5. discharge  010002 MSKU1000016 short for NLRTM
+
+        DEHAM, bays 01-03: 1 box to discharge, 1 to lift aside, 1 cover to open
+          1. lift aside 020282 CMAU3000014 long for DKAAR
+          2. open       cover 1, bays 01-03 rows 02-01
+          3. discharge  020004 HLXU2000017 long for DEHAM
+
+        DKAAR, bays 01-03: 2 boxes to discharge, 0 to lift aside, 1 cover to open
+          1. discharge  020282 CMAU3000014 long for DKAAR
+          2. open       cover 1, bays 01-03 rows 02-01
+          3. discharge  030002 MSKU1000021 short for DKAAR
+
+        """,
+    }
+
+    expect run_command("lifts a.bay --port NLRTM --bays 05-99") == CommandResult {
+      stdout: """
+        NLRTM, bays 05-99: 2 boxes to discharge, 3 to lift aside, 1 cover to open
+          1. lift aside 060184 OOLU5000037 long for DKAAR
+          2. discharge  060182 OOLU5000021 long for NLRTM
+          3. lift aside 090282 TGHU4000032 short for DKAAR
+          4. open       cover 3, bays 09-09 rows 02-01
+          5. lift aside 090004 TGHU4000027 short for DEHAM
+          6. discharge  090002 TGHU4000011 short for NLRTM
+
+        """,
+    }
+
+    expect run_command("lifts a.bay --bays 09-09 --port DEHAM") == CommandResult {
+      stdout: """
+        DEHAM, bays 09-09: 1 box to discharge, 1 to lift aside, 1 cover to open
+          1. lift aside 090282 TGHU4000032 short for DKAAR
+          2. open       cover 3, bays 09-09 rows 02-01
+          3. discharge  090004 TGHU4000027 short for DEHAM
+
+        """,
+    }
+
+    expect run_command("pack petrel.txt --out petrel.bay") == CommandResult {}
+    expect run_command("lifts petrel.bay --port DEHAM --bays 05-07") == CommandResult {
+      stdout: """
+        DEHAM, bays 05-07: 1 box to discharge, 1 to lift aside, 1 cover to open
+          1. lift aside 060182 OOLU5000021 long for DKAAR
+          2. open       cover 3, bays 05-07 rows 02-01
+          3. discharge  050002 OOLU5000016 short for DEHAM
+
+        """,
+    }
+  })
+}
+
+test "bays with no work, or beyond the ship, get just a heading" with scenarios {
+  idle = each("05-07", "11-99")
+  with_tool(() => {
+    write_file("a.txt", fulmar_listing)
+    expect run_command("pack a.txt --out a.bay") == CommandResult {}
+    expect run_command("lifts a.bay --port DEHAM --bays {idle}") == CommandResult {
+      stdout: "DEHAM, bays {idle}: 0 boxes to discharge, 0 to lift aside, 0 covers to open\n",
+    }
+  })
+}
+
+test "bays in any other form are refused" with scenarios {
+  form = each("09-05", "02-04", "1-3", "01", "01-101")
+  with_tool(() => {
+    expect run_command("lifts small.bay --bays {form}") == refusal(
+      "--bays must be two odd bays in order, of two digits each, as in 05-07 (see --help)"
+    )
+  })
+}
+
+const flawed_fulmar_listing = """
+  ship Grey Fulmar
+  voyage NLRTM DEHAM
+  010182 HLXU2000017 fore NLRTM
+  110082 MSKU1000016 short NLRTM
+  110084 MSKU1000021 short DEHAM
+
+  """
+
+test "a crane's list comes with the problems of the whole plan" with scenarios {
+  flaw =
+    "bayplan: a.txt: slot 010182 HLXU2000017: unmatched half: its aft half isn't in the next slot\n"
+  with_tool(() => {
+    write_file("a.txt", flawed_fulmar_listing)
+    expect run_command("pack a.txt --out a.bay") == CommandResult { exit_code: 1, stderr: flaw }
+    expect run_command("lifts a.bay --port NLRTM --bays 09-15") == CommandResult {
+      exit_code: 1,
+      stdout: """
+        NLRTM, bays 09-15: 1 box to discharge, 1 to lift aside, 0 covers to open
+          1. lift aside 110084 MSKU1000021 short for DEHAM
+          2. discharge  110082 MSKU1000016 short for NLRTM
+
+        """,
+      stderr: flaw.replace("a.txt", "a.bay"),
+    }
   })
 }
 

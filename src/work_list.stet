@@ -1,4 +1,5 @@
 // Shows a port's lifts, or what's put back after them, as a numbered list for the crane.
+import ./bays { Bays }
 import ./departure { Step }
 import ./lifting
 import ./listing
@@ -35,9 +36,19 @@ fn mark(piece: Piece, staying: Staying) -> Str {
   if staying.needs_new_slot(piece) { ", needs a new slot" } else { "" }
 }
 
-pub fn show(vessel: Ship, voyage: Voyage, call: Size) -> Text {
+fn lifts_in(vessel: Ship, call: Size, only_bays: Bays?) -> List<Size> {
+  if only_bays is some(bays) {
+    lifting.share_of(vessel, call, bays)
+  } else {
+    lifting.lifts_at(vessel, call)
+  }
+}
+
+// A port's whole list, or with `only_bays`, one crane's.
+pub fn show(vessel: Ship, voyage: Voyage, call: Size, only_bays: Bays? = none) -> Text {
   // Each lift has a line, with its place in the order, what to do with its piece and any mark.
-  claim if lifting.lifts_at(vessel, call) returns planned and Staying(vessel, call) returns kept {
+  claim if lifts_in(vessel, call, only_bays) returns planned
+      and Staying(vessel, call) returns kept {
     every step, lift in planned {
       piece = vessel.pieces[lift]
       number = "{step + 1}".pad_start("{planned.size}".size + 2)
@@ -46,12 +57,13 @@ pub fn show(vessel: Ship, voyage: Voyage, call: Size) -> Text {
     }
   }
 
-  lifts = lifting.lifts_at(vessel, call)
+  lifts = lifts_in(vessel, call, only_bays)
   actions = lifts.map(lift => action(vessel.pieces[lift], call))
   due = actions.count(each => each == :discharge).with_noun("box", "boxes")
   aside = actions.count(each => each == :lift_aside).with_commas()
   covers = actions.count(each => each == :open).with_noun("cover", "covers")
-  var text = "{voyage[call]}: {due} to discharge, {aside} to lift aside, {covers} to open\n"
+  extent = if only_bays is some(bays) { ", bays {bays}" } else { "" }
+  var text = "{voyage[call]}{extent}: {due} to discharge, {aside} to lift aside, {covers} to open\n"
   width = "{lifts.size}".size + 2
   staying = Staying(vessel, call)
   for step, lift in lifts {
