@@ -2,6 +2,7 @@
 import glue
 import server/scenarios { CommandResult, check_all_or_nothing, check_concurrent }
 import server/scenarios { read_file_bytes, run_command, write_file }
+import ./crane { Crane }
 import ./model { Model, crowded, patchy }
 import ./quay { Quay }
 import ./samples { small_file, small_plan }
@@ -408,6 +409,21 @@ test "a crane can follow what the command prints for a packed plan" with scenari
     modeled.expect_crane_can_follow(lists)
     whole = run_command("lifts model.bay")
     expect whole.stdout == lists.join("\n") and whole.exit_code == packed.exit_code
+  })
+}
+
+test "a crane in the middle of a crowded ship is given its share of each list" with scenarios {
+  stowage = crowded(u64(each(0..12)))
+  modeled = Model(stowage)
+  worker = Crane { first: stowage.region.first_bay + 1, last: stowage.region.first_bay + 2 }
+  with_tool(() => {
+    write_file("model.txt", listing.show(modeled.plan()))
+    _ = run_command("pack model.txt --out model.bay")
+    whole = run_command("lifts model.bay")
+    lists = whole.stdout.split_text("\n\n").list()
+    shares = List.filled_by(3, call => worker.expected_list(modeled, call, lists[call]))
+    expect run_command("lifts model.bay --bays {worker.bays()}")
+      == CommandResult { ..whole, stdout: shares.join("\n") }
   })
 }
 

@@ -1,4 +1,5 @@
-import ./model { Model, Stowage, crowded, sound }
+import ./crane { Crane, expect_cranes_share_the_work }
+import ./model { Model, Stowage, crowded, patchy, sound }
 import ./problems
 
 fn expect_crane_can_follow(stowage: Stowage) {
@@ -26,4 +27,46 @@ test "on a sound ship, a box that's lifted aside is marked just if it would tilt
   for call in 0..3 {
     modeled.expect_tilting_boxes_are_marked(call, show(vessel, loaded.voyage, call))
   }
+}
+
+fn list_for(worker: Crane, vessel: Ship, voyage: Voyage, call: Size) -> Text {
+  show(vessel, voyage, call, Bays.read(worker.bays()) else panic("a crane's bays are in order"))
+}
+
+// Tries every run of the model ship's five bays, and every place where two cranes could meet.
+fn expect_cranes_get_their_shares(stowage: Stowage, call: model.Call) {
+  modeled = Model(stowage)
+  loaded = modeled.plan()
+  vessel = Ship(loaded)
+  whole = show(vessel, loaded.voyage, call)
+  bow = stowage.region.first_bay
+  for first in bow..bow + 5 {
+    for last in first..bow + 5 {
+      worker = Crane { first, last }
+      list = list_for(worker, vessel, loaded.voyage, call)
+      expect list == worker.expected_list(modeled, call, whole)
+      worker.expect_it_can_work_alone(modeled, call, list)
+    }
+  }
+
+  for aft_bay in bow + 1..bow + 5 {
+    fore = list_for(Crane { first: 0, last: aft_bay - 1 }, vessel, loaded.voyage, call)
+    aft = list_for(Crane { first: aft_bay, last: 49 }, vessel, loaded.voyage, call)
+    expect_cranes_share_the_work(modeled, whole, fore, aft, aft_bay)
+  }
+}
+
+test "each crane gets its share of a list, and can follow it alone" (
+  stowage: Stowage,
+  call: model.Call,
+) {
+  expect_cranes_get_their_shares(stowage, call)
+}
+
+test "each crane gets its share on a crowded ship" (seed: u64, call: model.Call) {
+  expect_cranes_get_their_shares(crowded(seed), call)
+}
+
+test "each crane gets its share on a sound ship" (seed: u64, call: model.Call) {
+  expect_cranes_get_their_shares(patchy(seed), call)
 }
