@@ -18,6 +18,8 @@ pub fn lifts_at(vessel: Ship, call: Int) -> List<Size> {
     every earlier in 0..step { result[earlier] != result[step] }
   }
 
+  claim is_ascending(result)
+
   // Whatever is on board and blocks a lift has been lifted before it.
   claim every step, lift in result {
     every index, piece in vessel.pieces {
@@ -42,9 +44,58 @@ pub fn lifts_at(vessel: Ship, call: Int) -> List<Size> {
 // a cover or a long box, something outside them can be above one of the crane's own lifts. That's
 // in the share too, so that the crane never has to count on another having lifted it.
 pub fn share_of(vessel: Ship, call: Int, bays: Bays) -> List<Size> {
+  // It has only lifts of the port's whole list, once each. Both lists are in the ship's order.
+  claim every lift in result { lift < vessel.pieces.size }
+  claim if lifts_at(vessel, call) returns all { every lift in result { all.has(lift) } }
+  claim is_ascending(result)
+
+  // Whatever is on board and blocks a lift has been lifted before it, by this crane.
+  claim every step, lift in result {
+    every index, piece in vessel.pieces {
+      if piece.is_aboard(call) and blocks(piece, vessel.pieces[lift]) { result[..step].has(index) }
+    }
+  }
+
+  // It has all of the crane's own lifts, and anything else only if it blocks another of its lifts.
+  claim if lifts_at(vessel, call) returns all {
+    every lift in all {
+      if bays.owns(vessel.pieces[lift], call) { result.has(lift) }
+    }
+  }
+
+  claim every lift in result {
+    bays.owns(vessel.pieces[lift], call)
+      or any other in result { blocks(vessel.pieces[lift], vessel.pieces[other]) }
+  }
+
   whole = must_move(vessel, call)
   own = List.filled_by(whole.size, index => whole[index] and bays.owns(vessel.pieces[index], call))
-  indexes_of_true(with_blockers(vessel, call, own))
+  moves = with_blockers(vessel, call, own)
+  proof stays_within(vessel, call, moves, whole, 0)
+  indexes_of_true(moves)
+}
+
+// A blocker of the whole list's lifts is in that list, so adding blockers never leads outside it.
+proof fn stays_within(vessel: Ship, call: Int, moves: [Bool], whole: [Bool], from: Size) {
+  require moves.size == whole.size == vessel.pieces.size, from <= moves.size
+  require every index in 0..moves.size {
+    (if is_in_the_way(vessel.pieces, whole, index, call) { whole[index] })
+      and (if moves[index] { whole[index] or is_in_the_way(vessel.pieces, moves, index, call) })
+  }
+
+  claim every index in from..moves.size {
+    if moves[index] { whole[index] }
+  }
+
+  decreases moves.size - from
+
+  if from < moves.size { stays_within(vessel, call, moves, whole, from + 1) }
+}
+
+spec fn is_ascending(indexes: [Size]) -> Bool {
+  every later in 0..indexes.size {
+    every earlier in 0..later { indexes[earlier] < indexes[later] }
+  }
 }
 
 fn indexes_of_true(flags: [Bool]) -> List<Size> {
@@ -53,9 +104,7 @@ fn indexes_of_true(flags: [Bool]) -> List<Size> {
     if flag { result.has(index) }
   }
 
-  claim every later in 0..result.size {
-    every earlier in 0..later { result[earlier] < result[later] }
-  }
+  claim is_ascending(result)
 
   var indexes = List<Size>()
   for index, flag in flags {
