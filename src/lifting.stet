@@ -46,7 +46,10 @@ pub fn lifts_at(vessel: Ship, call: Int) -> List<Size> {
 pub fn share_of(vessel: Ship, call: Int, bays: Bays) -> List<Size> {
   // It has only lifts of the port's whole list, once each. Both lists are in the ship's order.
   claim every lift in result { lift < vessel.pieces.size }
-  claim if lifts_at(vessel, call) returns all { every lift in result { all.has(lift) } }
+  claim if lifts_at(vessel, call) returns all {
+    every lift in result { all.has(lift) }
+  }
+
   claim is_ascending(result)
 
   // Whatever is on board and blocks a lift has been lifted before it, by this crane.
@@ -75,12 +78,19 @@ pub fn share_of(vessel: Ship, call: Int, bays: Bays) -> List<Size> {
   indexes_of_true(moves)
 }
 
+// The port's whole list, or with `only_bays`, one crane's share of it.
+pub fn lifts_in(vessel: Ship, call: Size, only_bays: Bays?) -> List<Size> {
+  if only_bays is some(bays) { share_of(vessel, call, bays) } else { lifts_at(vessel, call) }
+}
+
 // A blocker of the whole list's lifts is in that list, so adding blockers never leads outside it.
 proof fn stays_within(vessel: Ship, call: Int, moves: [Bool], whole: [Bool], from: Size) {
   require moves.size == whole.size == vessel.pieces.size, from <= moves.size
   require every index in 0..moves.size {
     (if is_in_the_way(vessel.pieces, whole, index, call) { whole[index] })
-      and (if moves[index] { whole[index] or is_in_the_way(vessel.pieces, moves, index, call) })
+      and (if moves[index] {
+        whole[index] or is_in_the_way(vessel.pieces, moves, index, call)
+      })
   }
 
   claim every index in from..moves.size {

@@ -44,16 +44,34 @@ pub proof fn all_cargo_is_reached(loaded: Plan, vessel: Ship, call: Size, slot: 
   }
 }
 
+// A crane's list empties every slot in its bays that's due, wherever the box's other end is.
+pub proof fn a_crane_misses_no_cargo(
+  loaded: Plan,
+  vessel: Ship,
+  call: Size,
+  bays: Bays,
+  slot: Address,
+) {
+  require vessel.matches(loaded), port_of(loaded, slot) == call, bays.first <= slot.bay <= bays.last
+  claim if lifts_in(vessel, call, bays) returns lifts { empties(vessel, lifts, slot) }
+
+  all_cargo_is_reached(loaded, vessel, call, slot)
+  prove every piece in vessel.pieces {
+    if piece.is_in_slot(slot) { piece.is_due(call) and bays.owns(piece, call) }
+  }
+}
+
 // A lift that takes one half takes the other, and no second lift takes either.
 pub proof fn a_long_box_is_one_lift(
   loaded: Plan,
   vessel: Ship,
   call: Size,
+  only_bays: Bays?,
   fore: Address,
   aft: Address,
 ) {
   require vessel.matches(loaded), are_halves(loaded.slots, fore, aft)
-  claim if lifts_at(vessel, call) returns lifts {
+  claim if lifts_in(vessel, call, only_bays) returns lifts {
     every step, lift in lifts {
       piece = vessel.pieces[lift]
       piece.is_in_slot(fore) == piece.is_in_slot(aft)
@@ -66,12 +84,13 @@ pub proof fn no_box_is_lifted_from_under_another(
   loaded: Plan,
   vessel: Ship,
   call: Size,
+  only_bays: Bays?,
   slot: Address,
   above: Address,
 ) {
   require vessel.matches(loaded), port_of(loaded, above) >= call
   require above.bay == slot.bay, above.row == slot.row, above.tier > slot.tier
-  claim if lifts_at(vessel, call) returns lifts {
+  claim if lifts_in(vessel, call, only_bays) returns lifts {
     every step, lift in lifts {
       if vessel.pieces[lift].is_in_slot(slot) { empties(vessel, lifts[..step], above) }
     }
@@ -89,12 +108,13 @@ pub proof fn no_box_is_lifted_through_a_cover(
   loaded: Plan,
   vessel: Ship,
   call: Size,
+  only_bays: Bays?,
   slot: Address,
   index: Size,
 ) {
   require vessel.matches(loaded), index < loaded.covers.size
   require lies_across(loaded.covers[index], slot.bay, slot.row), slot.tier <= 80
-  claim if lifts_at(vessel, call) returns lifts {
+  claim if lifts_in(vessel, call, only_bays) returns lifts {
     every step, lift in lifts {
       if vessel.pieces[lift].is_in_slot(slot) { opens(vessel, lifts[..step], index + 1) }
     }
@@ -105,12 +125,13 @@ pub proof fn no_cover_is_opened_under_a_box(
   loaded: Plan,
   vessel: Ship,
   call: Size,
+  only_bays: Bays?,
   slot: Address,
   index: Size,
 ) {
   require vessel.matches(loaded), index < loaded.covers.size, port_of(loaded, slot) >= call
   require lies_across(loaded.covers[index], slot.bay, slot.row), slot.tier >= 82
-  claim if lifts_at(vessel, call) returns lifts {
+  claim if lifts_in(vessel, call, only_bays) returns lifts {
     every step, lift in lifts {
       if vessel.pieces[lift] is :cover(number, _) and number == index + 1 {
         empties(vessel, lifts[..step], slot)
@@ -161,6 +182,51 @@ pub proof fn nothing_is_lifted_needlessly(vessel: Ship, call: Size) {
   }
 
   // `blocks` takes in no more than it should, and no less.
+  prove every upper: Piece {
+    every lower: Piece { blocks(upper, lower) == is_straight_above(upper, lower) }
+  }
+}
+
+spec fn is_recorded_in(piece: Piece, bay: Int) -> Bool {
+  match piece {
+    :cover(_, cover) => cover.first_bay <= bay <= cover.last_bay
+    :box(box) => bay == box.address.bay or (box.shape == :long and bay == box.address.bay + 2)
+  }
+}
+
+// It's wholly in the bays, or it's due and has a slot in them.
+spec fn is_own_work(piece: Piece, call: Int, bays: Bays) -> Bool {
+  (every bay in 1..=99 {
+    if is_recorded_in(piece, bay) { bays.first <= bay <= bays.last }
+  })
+    or (piece is :box(box)
+      and box.call == call
+      and any bay in bays.first..=bays.last { is_recorded_in(piece, bay) })
+}
+
+// A crane has all of its own work, and leaves the rest of the ship alone unless it's in its way.
+pub proof fn a_crane_keeps_to_its_bays(vessel: Ship, call: Size, bays: Bays) {
+  claim if lifts_at(vessel, call) returns whole and lifts_in(vessel, call, bays) returns lifts {
+    (every lift in whole {
+      if is_own_work(vessel.pieces[lift], call, bays) { lifts.has(lift) }
+    })
+      and every lift in lifts {
+        whole.has(lift)
+          and (is_own_work(vessel.pieces[lift], call, bays)
+            or any other in lifts { is_straight_above(vessel.pieces[lift], vessel.pieces[other]) })
+      }
+  }
+
+  prove every piece: Piece { bays.owns(piece, call) == is_own_work(piece, call, bays) } by {
+    // A piece's two ends settle it.
+    spec (fore, aft) = match piece {
+      :cover(_, cover) => (cover.first_bay, cover.last_bay)
+      :box(box) => (box.address.bay, box.last_bay())
+    }
+
+    prove is_recorded_in(piece, fore) and is_recorded_in(piece, aft)
+  }
+
   prove every upper: Piece {
     every lower: Piece { blocks(upper, lower) == is_straight_above(upper, lower) }
   }

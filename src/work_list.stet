@@ -36,18 +36,10 @@ fn mark(piece: Piece, staying: Staying) -> Str {
   if staying.needs_new_slot(piece) { ", needs a new slot" } else { "" }
 }
 
-fn lifts_in(vessel: Ship, call: Size, only_bays: Bays?) -> List<Size> {
-  if only_bays is some(bays) {
-    lifting.share_of(vessel, call, bays)
-  } else {
-    lifting.lifts_at(vessel, call)
-  }
-}
-
 // A port's whole list, or with `only_bays`, one crane's.
 pub fn show(vessel: Ship, voyage: Voyage, call: Size, only_bays: Bays? = none) -> Text {
   // Each lift has a line, with its place in the order, what to do with its piece and any mark.
-  claim if lifts_in(vessel, call, only_bays) returns planned
+  claim if lifting.lifts_in(vessel, call, only_bays) returns planned
       and Staying(vessel, call) returns kept {
     every step, lift in planned {
       piece = vessel.pieces[lift]
@@ -57,7 +49,7 @@ pub fn show(vessel: Ship, voyage: Voyage, call: Size, only_bays: Bays? = none) -
     }
   }
 
-  lifts = lifts_in(vessel, call, only_bays)
+  lifts = lifting.lifts_in(vessel, call, only_bays)
   actions = lifts.map(lift => action(vessel.pieces[lift], call))
   due = actions.count(each => each == :discharge).with_noun("box", "boxes")
   aside = actions.count(each => each == :lift_aside).with_commas()
