@@ -67,12 +67,24 @@ for port in P0 P127 P254; do
   awk 'NR > 1 && $1 != (NR - 1) "." { exit 1 }' lifts.txt
 done
 
+# Two cranes that meet between covers share the last of those lists, line for line.
+without_numbers() { sed -n 's/^ *[0-9]*\. //p' "$@"; }
+run_flawed lifts largest.bay --port P254 --bays 01-47 > fore.txt
+run_flawed lifts largest.bay --port P254 --bays 49-99 > aft.txt
+test "$(without_numbers fore.txt aft.txt | cksum)" = "$(without_numbers lifts.txt | cksum)"
+
 # With just its first 25 covers, the plan is sound. No two boxes of a stack are for one port, so each
 # short box that leaves has the 20 long boxes over it in the hold marked.
 awk '$1 != "cover" || ++covers <= 25' largest.txt > sound.txt
 "$PROGRAM" pack sound.txt --out sound.bay
 "$PROGRAM" lifts sound.bay --port P0 > lifts.txt
 test "$(grep -c ', needs a new slot$' lifts.txt)" = $((20 * $(grep -c ' short P0$' sound.txt)))
+
+# A crane on half of a cover has its own cargo, and all 900 boxes on that cover, to lift.
+"$PROGRAM" lifts sound.bay --port P0 --bays 51-51 > crane.txt
+test "$(grep -cE '\. discharge  5[01]' crane.txt)" = "$(grep -c '^51.* P0$' sound.txt)"
+test "$(sed '/\. open /q' crane.txt | grep -c ' BIGU')" = 900
+test "$(grep -c '\. discharge  49' crane.txt)" = 0
 
 # There isn't room for all of those. Each box that isn't discharged sails on, or is reported.
 code=0
