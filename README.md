@@ -14,9 +14,10 @@ Building needs a C compiler. Keep the folder bayplan.foreign beside the program.
     tmp/bayplan compare tmp/petrel.bay                         # both readers, slot by slot
     tmp/bayplan stacks tmp/petrel.bay                          # whole boxes, stacks and covers
     tmp/bayplan lifts tmp/petrel.bay --port NLRTM              # leave out --port for every port
+    tmp/bayplan lifts tmp/petrel.bay --bays 05-07              # just one crane's share
     tmp/bayplan depart tmp/petrel.bay --out tmp/next.bay       # put boxes back, and save the plan
 
-That `lifts` prints:
+The first `lifts` prints:
 
     NLRTM: 2 boxes to discharge, 2 to lift aside, 1 cover to open
       1. discharge  020284 CMAU3000020 long for NLRTM
@@ -30,6 +31,21 @@ stay on board under one of its ends than under the other. For a box on deck, onl
 The mark isn't a problem of the plan, and doesn't change the exit code. `lifts` doesn't move the box, so
 its lists for later ports still take it to be in its own stack, name it by its slot in the plan, and
 decide afresh whether to mark it. To get lists that know where it went, use `depart`.
+
+`--bays FIRST-LAST` prints just the share of each list that falls to the crane on those bays. They're
+odd, with two digits each, and both are included, so one bay is `09-09`. The lines keep their words,
+marks and order, and are numbered and counted afresh. `--port DEHAM --bays 05-07` prints:
+
+    DEHAM, bays 05-07: 1 box to discharge, 1 to lift aside, 1 cover to open
+      1. lift aside 060182 OOLU5000021 long for DKAAR
+      2. open       cover 3, bays 05-07 rows 02-01
+      3. discharge  050002 OOLU5000016 short for DEHAM
+
+Split the ship where no cover or long box lies across the line, and each lift falls to just one crane.
+If the bays end inside a cover or a long box, the list also has whatever is above the crane's own
+lifts, even outside its bays, so that it's safe to follow by itself. Those lifts can be in the next
+crane's list too, and a due long box with an end in each crane's bays is in both. The cranes then have
+to agree on who makes them, and their headings add up to more than the port's.
 
 `depart` takes the lifting list of the voyage's first port as done, and prints the return list:
 
@@ -113,8 +129,14 @@ matching halves.
   unmatched half counts as a long box for this.
 - A long box is one lift, and a list never lifts a box twice, or one that left at an earlier port.
 - `lifts` makes its lists from all the boxes and covers of the plan that it read. Unless it fails, it
-  prints one for every port that was asked for. Each lift has a line with its number, and a box's
-  action is to discharge it just when it's due.
+  prints one for every port that was asked for, and for the bays that were asked for. Each lift has a
+  line with its number, and a box's action is to discharge it just when it's due.
+
+**A crane's list.** All of that holds for it too, but for the second point. In its place:
+- It misses no box that's due and has a slot in its bays, and has no lift that the port's whole list
+  doesn't have. Its lifts are in the same order as there.
+- It has every lift of the whole list that lies wholly in its bays. Apart from those and its due boxes,
+  it has only what's above another of its lifts.
 
 **The mark.** src/restowing.stet states these in terms of the plan's own slots.
 - In any plan, just the whole long boxes that stay on board, with unequal counts under their ends, are
@@ -157,6 +179,9 @@ its size. That the largest plan fits the limit is only tested.
 - A list's heading, its order from bow to stern, and that its text has its lines in order and no
   others. A model crane follows the printed lists on generated ships, which have unmatched halves,
   gaps and up to 12 covers. It also follows what the command prints for 12 such ships.
+- The form of `--bays`, and a crane's heading and text. On generated ships, each crane's list is
+  compared whole with one that a plain model cuts from the port's, and a model crane follows it alone.
+  Two cranes that share a ship make all of its lifts, each once if nothing lies across their border.
 - Which slot a box is put back in, that it's left ashore only if there's none, and the return list's
   order, counts and words. On generated ships, the whole list is compared with a plain model's, and a
   model crane follows it and has to end with the departure plan. The same is done with what the
