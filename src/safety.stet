@@ -55,7 +55,6 @@ pub proof fn a_crane_misses_no_cargo(
   require vessel.matches(loaded), port_of(loaded, slot) == call, bays.first <= slot.bay <= bays.last
   claim if lifts_in(vessel, call, bays) returns lifts { empties(vessel, lifts, slot) }
 
-  all_cargo_is_reached(loaded, vessel, call, slot)
   prove every piece in vessel.pieces {
     if piece.is_in_slot(slot) { piece.is_due(call) and bays.owns(piece, call) }
   }
