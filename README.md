@@ -45,7 +45,8 @@ Split the ship where no cover or long box lies across the line, and each lift fa
 If the bays end inside a cover or a long box, the list also has whatever is above the crane's own
 lifts, even outside its bays, so that it's safe to follow by itself. Those lifts can be in the next
 crane's list too, and a due long box with an end in each crane's bays is in both. The cranes then have
-to agree on who makes them, and their headings add up to more than the port's.
+to agree on who makes them, and their headings add up to more than the port's. An unmatched half takes
+the room of a long box, so it can reach across the line too.
 
 `depart` takes the lifting list of the voyage's first port as done, and prints the return list:
 
