@@ -125,6 +125,11 @@ fn indexes_of_true(flags: [Bool]) -> List<Size> {
 }
 
 fn must_move(vessel: Ship, call: Int) -> List<Bool> {
+  claim result.size == vessel.pieces.size
+  claim every index in 0..result.size {
+    result[index] == is_needed(vessel.pieces, result, index, call)
+  }
+
   with_blockers(vessel, call, vessel.pieces.map(piece => piece.is_due(call)))
 }
 
@@ -157,6 +162,11 @@ fn with_blockers(vessel: Ship, call: Int, wanted: [Bool]) -> List<Bool> {
   }
 
   moves
+}
+
+spec fn is_needed(pieces: [Piece], moves: [Bool], index: Int, call: Int) -> Bool {
+  piece = pieces.get(index) else return false
+  piece.is_due(call) or is_in_the_way(pieces, moves, index, call)
 }
 
 spec fn is_in_the_way(pieces: [Piece], moves: [Bool], index: Int, call: Int) -> Bool {
