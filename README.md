@@ -30,7 +30,8 @@ A whole long box that's lifted aside "needs a new slot" if it can't go back leve
 stay on board under one of its ends than under the other. For a box on deck, only those on deck count.
 The mark isn't a problem of the plan, and doesn't change the exit code. `lifts` doesn't move the box, so
 its lists for later ports still take it to be in its own stack, name it by its slot in the plan, and
-decide afresh whether to mark it. To get lists that know where it went, use `depart`.
+decide afresh whether to mark it. They also take unmarked boxes to go back in the same order, which
+`depart` may change. So once the crew has followed `depart`, use only lists from the plan that it saved.
 
 `--bays FIRST-LAST` prints just the share of each list that falls to the crane on those bays. They're
 odd, with two digits each, and both are included, so one bay is `09-09`. The lines keep their words,
@@ -106,7 +107,10 @@ A file doesn't give the shape of the ship, which sets three limits:
 
 ## What's proved
 The proofs begin at the plan that a reader returns. That it's what the file holds is only tested, and
-so are reading the command line and turning a command's outcome into its exit code.
+so are reading the options, passing them to a command and turning its outcome into an exit code.
+
+The rules for lifts and marks take each box to stay where the plan has it until it's discharged. So a
+later port's list may be unsafe if boxes have been put back elsewhere, or in another order.
 
 **Boxes.** Every filled slot belongs to exactly one box, and two slots are one box just when they hold
 matching halves.
@@ -123,39 +127,42 @@ matching halves.
   even if the command then fails. A command never counts a plan with problems as sound. If both
   readers accept a file and `compare` finds that they differ, this is about the new reader's plan.
 
-**Lifts.** src/safety.stet states the first three of these in terms of the plan's own slots.
+**Lifts.** src/safety.stet states the first three of these in terms of the plan's own slots. They're
+proved of the list that's worked out. That the whole of that list is printed is only tested.
 - A list lifts a box only after all that's on board above it, which includes any cover over it. It
   opens a cover only after every box that stands on it has been lifted.
 - A list has all of its port's cargo, and nothing else but what's above another of its lifts. An
   unmatched half counts as a long box for this.
 - A long box is one lift, and a list never lifts a box twice, or one that left at an earlier port.
-- `lifts` makes its lists from all the boxes and covers of the plan that it read. Unless it fails, it
-  prints one for every port that was asked for, and for the bays that were asked for. Each lift has a
-  line with its number, and a box's action is to discharge it just when it's due.
+- `lifts` works from all the boxes and covers of the plan that it read. Unless it fails, it prints a
+  list for each port that was asked for. A box's action is to discharge it just when it's due.
 
-**A crane's list.** All of that holds for it too, but for the second point. In its place:
+**A crane's list.** The rules for lifts hold for it too, except that it needn't have all of the port's
+cargo. Also:
 - It misses no box that's due and has a slot in its bays, and has no lift that the port's whole list
   doesn't have. Its lifts are in the same order as there.
 - It has every lift of the whole list that lies wholly in its bays. Apart from those and its due boxes,
   it has only what's above another of its lifts.
 
 **The mark.** src/restowing.stet states these in terms of the plan's own slots.
-- In any plan, just the whole long boxes that stay on board, with unequal counts under their ends, are
-  found to need a new slot.
-- In a plan with no problems, those are exactly the boxes that would tilt if the boxes that stay were
-  stowed again from the bottom up, leaving out any that tilt. Each port starts from the plan's stacks.
+- A box is found to need a new slot just when it's a whole long box that stays on board, and more boxes
+  stay under one of its ends than under the other.
+- In a plan with no problems, those are exactly the boxes that would tilt when put back. That's with
+  each stack refilled in its old order, skipping any box that would tilt.
 
 **Departure.** src/departure_rules.stet has the terms of these.
 - Each box that was lifted aside is either put back once, with its number, length and port, or found to
   have no slot. Each cover that was opened is closed once. The return list has nothing else.
 - The departure plan holds just the boxes that were never lifted and those that were put back, each
   once and in its slot. It has the same ship and covers, and the voyage without its first port.
-- `depart` goes on only with a plan that has no problems. It prints the list that was worked out for
-  that plan, after it has passed each box with no slot to standard error. With `--out`, it passes that
-  departure's plan to be saved, and only after finding that NEXT isn't the plan itself.
+- `depart` goes on only with a plan that has no problems, and passes each box with no slot to standard
+  error before it prints.
+- What it hands on to be printed and saved is that return list and that departure plan. That the text
+  has every step, that the file has the whole plan, and that `--out` never overwrites the plan that was
+  read, are only tested.
 
-These rules are checked on every call, before anything is printed or saved, and it's proved that no
-list or plan gets past the check if it breaks one. That the check never stops the command is only
+The next three rules are checked on every call, before anything is printed or saved. It's proved that
+no list or plan that breaks one gets past the check. That the check never stops the command is only
 tested.
 - No box or cover is set down under one that's already there. So no box goes under a closed cover, and
   an opened cover is closed before anything stands on it.
@@ -190,8 +197,8 @@ its size. That the largest plan fits the limit is only tested.
 - The order, counts and text of `stacks`, which is compared whole with a plain model's.
 - Listings and comparisons.
 - That `pack` saves the whole of its listing, never overwrites that listing, and leaves the old file
-  or the new one if it's cut off. That `depart` saves the whole of its plan in the same way, and refuses
-  `--out` at the last port.
+  or the new one if it's cut off. That `depart` saves its plan in the same way, and refuses `--out` at
+  the last port.
 - The largest plan, of 245,000 slots. Timed by hand, each command takes under a second on it, except
   that the lists for all 255 ports take a few seconds, and `depart` about one second when it has
   58,500 marked boxes to place.
