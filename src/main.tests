@@ -181,6 +181,49 @@ test "lifts lists every port of the voyage, or one" with scenarios {
   })
 }
 
+const overstowed_listing = """
+  ship Tern
+  voyage A B C D
+  010082 MSKU0000001 short A
+  010084 MSKU0000002 short B
+  010086 MSKU0000003 short C
+
+  """
+
+test "a later port's list is provisional, until the ship has left the port before" with scenarios {
+  with_tool(() => {
+    write_file("a.txt", overstowed_listing)
+    expect run_command("pack a.txt --out a.bay") == CommandResult {}
+    expect run_command("lifts a.bay") == CommandResult {
+      stdout: """
+        A: 1 box to discharge, 2 to lift aside, 0 covers to open
+          1. lift aside 010086 MSKU0000003 short for C
+          2. lift aside 010084 MSKU0000002 short for B
+          3. discharge  010082 MSKU0000001 short for A
+
+        B: 1 box to discharge, 1 to lift aside, 0 covers to open (provisional until the ship leaves A)
+          1. lift aside 010086 MSKU0000003 short for C
+          2. discharge  010084 MSKU0000002 short for B
+
+        C: 1 box to discharge, 0 to lift aside, 0 covers to open (provisional until the ship leaves B)
+          1. discharge  010086 MSKU0000003 short for C
+
+        D: 0 boxes to discharge, 0 to lift aside, 0 covers to open (provisional until the ship leaves C)
+
+        """,
+    }
+
+    expect run_command("depart a.bay --out b.bay").exit_code == 0
+    expect run_command("lifts b.bay --port B") == CommandResult {
+      stdout: """
+        B: 1 box to discharge, 0 to lift aside, 0 covers to open
+          1. discharge  010084 MSKU0000002 short for B
+
+        """,
+    }
+  })
+}
+
 const fulmar_listing = """
   ship Grey Fulmar
   voyage NLRTM DEHAM DKAAR
