@@ -1,6 +1,6 @@
 // A model of one crane among several. It works from a port's printed list, and like the model ship,
 // uses none of the program's geometry.
-import ./model { Model, Thing, bay_text, mark, ports }
+import ./model { Model, Thing, bay_text, mark, ports, warnings }
 
 // Its bays are numbered as a Cell's are.
 pub data Crane { first: Int, last: Int }
@@ -41,8 +41,8 @@ pub fn Crane.expected_list(self, ship: Model, call: Int, whole: Str) -> Text {
   due = kept.count(lift => lift.words.starts_with("discharge")).with_noun("box", "boxes")
   aside = kept.count(lift => lift.words.starts_with("lift aside"))
   covers = kept.count(lift => lift.words.starts_with("open")).with_noun("cover", "covers")
-  var text =
-    "{ports[call]}, bays {@bays()}: {due} to discharge, {aside} to lift aside, {covers} to open\n"
+  counts = "{due} to discharge, {aside} to lift aside, {covers} to open"
+  var text = "{ports[call]}, bays {@bays()}: {counts}{warnings[call]}\n"
   for step, lift in kept {
     number = "{step + 1}".pad_start("{kept.size}".size)
     text.add("  {number}. {lift.words}\n")

@@ -219,6 +219,13 @@ pub fn Model.section(self, thing: Thing) -> Int {
   bay
 }
 
+// What each port's heading has after its counts.
+pub const warnings: List<Text> = [
+  "",
+  " (provisional until the ship leaves A)",
+  " (provisional until the ship leaves B)",
+]
+
 pub const mark = ", needs a new slot"
 
 // Whether it's a whole long box that stays, with more that stays under one end than the other.
@@ -269,7 +276,7 @@ pub fn Model.expect_crane_can_follow(self, lists: [Text]) {
     due = (lifted.size - aside.size).with_noun("box", "boxes")
     covers = aside.count(thing => thing.call is none)
     expect lines[0]
-      == "{ports[call]}: {due} to discharge, {aside.size - covers} to lift aside, {covers.with_noun("cover", "covers")} to open"
+      == "{ports[call]}: {due} to discharge, {aside.size - covers} to lift aside, {covers.with_noun("cover", "covers")} to open{warnings[call]}"
     aboard.append(aside)
   }
 

@@ -38,6 +38,14 @@ fn mark(piece: Piece, staying: Staying) -> Str {
 
 // A port's whole list, or with `only_bays`, one crane's.
 pub fn show(vessel: Ship, voyage: Voyage, call: Size, only_bays: Bays? = none) -> Text {
+  // Only the first port's heading ends with its counts. Any other's names the port just before it.
+  spec heading = result.cut('\n').0
+  claim if call == 0 {
+    heading.ends_with(" to open")
+  } else {
+    heading.ends_with(" (provisional until the ship leaves {voyage[call - 1]})")
+  }
+
   // Each lift has a line, with its place in the order, what to do with its piece and any mark.
   claim if lifting.lifts_in(vessel, call, only_bays) returns planned
       and Staying(vessel, call) returns kept {
