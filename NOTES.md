@@ -25,6 +25,7 @@
     problems.
 11. A crane's list misses no box that's due in its bays at that port.
 12. A crane's list has no lift that the port's whole list doesn't have.
+13. A list's heading says "provisional" just when its port isn't the plan's first.
 
 ## Other rules
 - Halves match if a fore half and an aft half have the same number, row and tier, and the aft one is

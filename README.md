@@ -31,13 +31,15 @@ stay on board under one of its ends than under the other. For a box on deck, onl
 The mark isn't a problem of the plan, and doesn't change the exit code. `lifts` doesn't move the box, so
 its lists for later ports still take it to be in its own stack, name it by its slot in the plan, and
 decide afresh whether to mark it. They also take unmarked boxes to go back in the same order, which
-`depart` may change. So once the crew has followed `depart`, use only lists from the plan that it saved.
+`depart` may change. So the heading of every list but the first port's ends with a warning that names the
+port just before it, such as `(provisional until the ship leaves NLRTM)`. Once the crew has followed
+`depart`, use only lists from the plan that it saved.
 
 `--bays FIRST-LAST` prints just the share of each list that falls to the crane on those bays. They're
 odd, with two digits each, and both are included, so one bay is `09-09`. The lines keep their words,
 marks and order, and are numbered and counted afresh. `--port DEHAM --bays 05-07` prints:
 
-    DEHAM, bays 05-07: 1 box to discharge, 1 to lift aside, 1 cover to open
+    DEHAM, bays 05-07: 1 box to discharge, 1 to lift aside, 1 cover to open (provisional until the ship leaves NLRTM)
       1. lift aside 060182 OOLU5000021 long for DKAAR
       2. open       cover 3, bays 05-07 rows 02-01
       3. discharge  050002 OOLU5000016 short for DEHAM
@@ -110,7 +112,9 @@ The proofs begin at the plan that a reader returns. That it's what the file hold
 so are reading the options, passing them to a command and turning its outcome into an exit code.
 
 The rules for lifts and marks take each box to stay where the plan has it until it's discharged. So a
-later port's list may be unsafe if boxes have been put back elsewhere, or in another order.
+later port's list may be unsafe if boxes have been put back elsewhere, or in another order. It's
+proved that each such list's heading ends with the warning, naming the port just before, and that the
+first port's ends with "to open". That goes for a crane's list and an empty one too.
 
 **Boxes.** Every filled slot belongs to exactly one box, and two slots are one box just when they hold
 matching halves.
@@ -184,9 +188,9 @@ its size. That the largest plan fits the limit is only tested.
   limits on every call.
 - The words that name a problem, a box, a cover or an action, and the number of each exit code.
 - The mark's words, and that they're printed for just the boxes that were found to need a new slot.
-- A list's heading, its order from bow to stern, and that its text has its lines in order and no
-  others. A model crane follows the printed lists on generated ships, which have unmatched halves,
-  gaps and up to 12 covers. It also follows what the command prints for 12 such ships.
+- The rest of a list's heading, its order from bow to stern, and that its text has its lines in order
+  and no others. A model crane follows the printed lists on generated ships, which have unmatched
+  halves, gaps and up to 12 covers. It also follows what the command prints for 12 such ships.
 - The form of `--bays`, and a crane's heading and text. On generated ships, each crane's list is
   compared whole with one that a plain model cuts from the port's, and a model crane follows it alone.
   Two cranes that share a ship make all of its lifts, each once if nothing lies across their border.

@@ -144,7 +144,7 @@ const petrel_lifts = """
     4. lift aside 020004 HLXU2000017 long for DEHAM, needs a new slot
     5. discharge  010002 MSKU1000016 short for NLRTM
 
-  DEHAM: 3 boxes to discharge, 2 to lift aside, 2 covers to open
+  DEHAM: 3 boxes to discharge, 2 to lift aside, 2 covers to open (provisional until the ship leaves NLRTM)
     1. lift aside 020282 CMAU3000014 long for DKAAR
     2. discharge  010182 TGHU4000027 short for DEHAM
     3. open       cover 1, bays 01-03 rows 02-00
@@ -153,7 +153,7 @@ const petrel_lifts = """
     6. open       cover 3, bays 05-07 rows 02-01
     7. discharge  050002 OOLU5000016 short for DEHAM
 
-  DKAAR: 4 boxes to discharge, 0 to lift aside, 2 covers to open
+  DKAAR: 4 boxes to discharge, 0 to lift aside, 2 covers to open (provisional until the ship leaves DEHAM)
     1. discharge  020282 CMAU3000014 long for DKAAR
     2. open       cover 1, bays 01-03 rows 02-00
     3. open       cover 2, bays 01-03 rows 01-03
@@ -169,7 +169,7 @@ test "lifts lists every port of the voyage, or one" with scenarios {
     expect run_command("lifts petrel.bay") == CommandResult { stdout: petrel_lifts }
     expect run_command("lifts small.bay --port DEHAM") == CommandResult {
       stdout: """
-        DEHAM: 1 box to discharge, 0 to lift aside, 1 cover to open
+        DEHAM: 1 box to discharge, 0 to lift aside, 1 cover to open (provisional until the ship leaves NLRTM)
           1. open       cover 1, bays 01-03 rows 02-01
           2. discharge  020002 MSKU1234565 long for DEHAM
 
@@ -262,12 +262,12 @@ test "lifts gives a crane its share of every port's list, or of one" with scenar
           4. lift aside 020004 HLXU2000017 long for DEHAM, needs a new slot
           5. discharge  010002 MSKU1000016 short for NLRTM
 
-        DEHAM, bays 01-03: 1 box to discharge, 1 to lift aside, 1 cover to open
+        DEHAM, bays 01-03: 1 box to discharge, 1 to lift aside, 1 cover to open (provisional until the ship leaves NLRTM)
           1. lift aside 020282 CMAU3000014 long for DKAAR
           2. open       cover 1, bays 01-03 rows 02-01
           3. discharge  020004 HLXU2000017 long for DEHAM
 
-        DKAAR, bays 01-03: 2 boxes to discharge, 0 to lift aside, 1 cover to open
+        DKAAR, bays 01-03: 2 boxes to discharge, 0 to lift aside, 1 cover to open (provisional until the ship leaves DEHAM)
           1. discharge  020282 CMAU3000014 long for DKAAR
           2. open       cover 1, bays 01-03 rows 02-01
           3. discharge  030002 MSKU1000021 short for DKAAR
@@ -290,7 +290,7 @@ test "lifts gives a crane its share of every port's list, or of one" with scenar
 
     expect run_command("lifts a.bay --bays 09-09 --port DEHAM") == CommandResult {
       stdout: """
-        DEHAM, bays 09-09: 1 box to discharge, 1 to lift aside, 1 cover to open
+        DEHAM, bays 09-09: 1 box to discharge, 1 to lift aside, 1 cover to open (provisional until the ship leaves NLRTM)
           1. lift aside 090282 TGHU4000032 short for DKAAR
           2. open       cover 3, bays 09-09 rows 02-01
           3. discharge  090004 TGHU4000027 short for DEHAM
@@ -301,7 +301,7 @@ test "lifts gives a crane its share of every port's list, or of one" with scenar
     expect run_command("pack petrel.txt --out petrel.bay") == CommandResult {}
     expect run_command("lifts petrel.bay --port DEHAM --bays 05-07") == CommandResult {
       stdout: """
-        DEHAM, bays 05-07: 1 box to discharge, 1 to lift aside, 1 cover to open
+        DEHAM, bays 05-07: 1 box to discharge, 1 to lift aside, 1 cover to open (provisional until the ship leaves NLRTM)
           1. lift aside 060182 OOLU5000021 long for DKAAR
           2. open       cover 3, bays 05-07 rows 02-01
           3. discharge  050002 OOLU5000016 short for DEHAM
@@ -317,7 +317,7 @@ test "bays with no work, or beyond the ship, get just a heading" with scenarios 
     write_file("a.txt", fulmar_listing)
     expect run_command("pack a.txt --out a.bay") == CommandResult {}
     expect run_command("lifts a.bay --port DEHAM --bays {idle}") == CommandResult {
-      stdout: "DEHAM, bays {idle}: 0 boxes to discharge, 0 to lift aside, 0 covers to open\n",
+      stdout: "DEHAM, bays {idle}: 0 boxes to discharge, 0 to lift aside, 0 covers to open (provisional until the ship leaves NLRTM)\n",
     }
   })
 }
@@ -387,13 +387,13 @@ test "every long box over an uneven stack is marked, and afresh at each port" wi
           4. lift aside 020004 HLXU0000003 long for DEHAM, needs a new slot
           5. discharge  010002 MSKU0000001 short for NLRTM
 
-        DEHAM: 1 box to discharge, 2 to lift aside, 1 cover to open
+        DEHAM: 1 box to discharge, 2 to lift aside, 1 cover to open (provisional until the ship leaves NLRTM)
           1. lift aside 020082 HLXU0000005 long for DKAAR
           2. open       cover 1, bays 01-03 rows 02-01
           3. lift aside 020006 HLXU0000004 long for DKAAR, needs a new slot
           4. discharge  020004 HLXU0000003 long for DEHAM
 
-        DKAAR: 3 boxes to discharge, 0 to lift aside, 1 cover to open
+        DKAAR: 3 boxes to discharge, 0 to lift aside, 1 cover to open (provisional until the ship leaves DEHAM)
           1. discharge  020082 HLXU0000005 long for DKAAR
           2. open       cover 1, bays 01-03 rows 02-01
           3. discharge  020006 HLXU0000004 long for DKAAR
@@ -431,7 +431,7 @@ test "a long box that goes back lower, but level, isn't marked" with scenarios {
     expect run_command("pack p.txt --out p.bay") == CommandResult {}
     expect run_command("lifts p.bay --port DEHAM") == CommandResult {
       stdout: """
-        DEHAM: 2 boxes to discharge, 3 to lift aside, 0 covers to open
+        DEHAM: 2 boxes to discharge, 3 to lift aside, 0 covers to open (provisional until the ship leaves NLRTM)
           1. lift aside 020186 HLXU0000005 long for DKAAR
           2. discharge  030184 MSKU0000004 short for DEHAM
           3. lift aside 060186 HLXU0000010 long for DKAAR, needs a new slot

@@ -36,6 +36,11 @@ fn mark(piece: Piece, staying: Staying) -> Str {
   if staying.needs_new_slot(piece) { ", needs a new slot" } else { "" }
 }
 
+// A later port's list takes each box to be where the plan has it, which `depart` may change.
+fn warning(voyage: Voyage, call: Size) -> Text {
+  if call == 0 { "" } else { " (provisional until the ship leaves {voyage[call - 1]})" }
+}
+
 // A port's whole list, or with `only_bays`, one crane's.
 pub fn show(vessel: Ship, voyage: Voyage, call: Size, only_bays: Bays? = none) -> Text {
   // Only the first port's heading ends with its counts. Any other's names the port just before it.
@@ -63,7 +68,8 @@ pub fn show(vessel: Ship, voyage: Voyage, call: Size, only_bays: Bays? = none) -
   aside = actions.count(each => each == :lift_aside).with_commas()
   covers = actions.count(each => each == :open).with_noun("cover", "covers")
   extent = if only_bays is some(bays) { ", bays {bays}" } else { "" }
-  var text = "{voyage[call]}{extent}: {due} to discharge, {aside} to lift aside, {covers} to open\n"
+  counts = "{due} to discharge, {aside} to lift aside, {covers} to open"
+  var text = "{voyage[call]}{extent}: {counts}{warning(voyage, call)}\n"
   width = "{lifts.size}".size + 2
   staying = Staying(vessel, call)
   for step, lift in lifts {
