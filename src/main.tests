@@ -53,6 +53,16 @@ test "pack refuses a bad listing, and leaves the old file" with scenarios {
   })
 }
 
+test "pack refuses a comment that hides a slot behind a lone CR" with scenarios {
+  with_tool(() => {
+    start = "ship Tern\nvoyage A B\n010082 MSKU0000001 short A\n"
+    write_file("p.txt", start + "# late cargo\r010084 MSKU0000002 short B\r")
+    expect run_command("pack p.txt --out p.bay")
+      == refusal("p.txt: line 4: text follows a lone CR in a comment, and only LF ends a line")
+    expect read_file_bytes("p.bay") is none
+  })
+}
+
 test "a file that's missing or isn't a plan is refused" with scenarios {
   with_tool(() => {
     expect run_command("slots none.bay") == refusal("none.bay: no such file or folder")
