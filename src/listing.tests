@@ -17,6 +17,39 @@ test "a listing that was saved on Windows is read" {
   expect parse("\u{feff}" + sample.replace("\n", "\r\n")) == small_plan()
 }
 
+table Ending | text: Str {
+  lf         | "\n"
+  crlf       | "\r\n"
+  lfcr       | "\n\r"
+  padded     | "\r \t\r\n"
+}
+
+// The sample's six lines, with a comment before each and one at the end.
+fn commented_lines() -> List<Text> {
+  var lines: List<Text> = ["# a note"]
+  for line in sample.lines()[1..] {
+    if not line.is_blank() { lines.append([line, "  #"]) }
+  }
+
+  lines
+}
+
+test "with mixed line endings, a listing is read whole, or refused where two lines run together" (
+  endings: [Ending; 13],
+) {
+  (without_lf, lone_ending) = (each(0..13), each("\r", "\r \r"))
+  ended = commented_lines()
+  lines = List.filled_by(13, index => {
+    "{ended[index]}{if index == without_lf { lone_ending } else { endings[index].text }}"
+  })
+
+  if without_lf == 12 {
+    expect parse(lines.join("")) == small_plan()
+  } else {
+    expect parse(lines.join("")) fails BadLine { number, .. } and number == without_lf + 1
+  }
+}
+
 test "what's shown reads back the same" (any_plan: AnyPlan) {
   expect parse(show(any_plan.plan())) == any_plan.plan()
 }
