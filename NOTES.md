@@ -80,4 +80,7 @@
   A listing can be of any size.
 - A damaged file is refused whole. `pack` replaces its output file, unless that's the listing itself.
 - `pack` can write to /dev/stdout, but refuses a named pipe or `>(command)`, and exits with 3.
+- `pack` names a listing's first bad line, counting by LFs. A comment begins at its `#`, so a CR before
+  that is just white space. After a CR in one, white space is whatever a blank line may hold, which
+  includes Unicode's spaces. No other character, such as a form feed or U+2028, ends a comment.
 - A listing has no end mark, so one that's cut short between lines is packed as a smaller plan.

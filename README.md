@@ -84,7 +84,9 @@ with problems. To mend a plan, edit what `slots` prints and pack it again.
 
 ## Listings
 A listing has the ship, then its ports in order of call, and then covers and filled slots in any
-order. Lines that begin with `#` are skipped.
+order. Lines end with LF or CRLF, and the last needs neither. Lines that begin with `#` are skipped,
+but such a comment is refused if it has anything but white space after a CR, since that may be a line
+of its own.
 
     ship Northern Petrel
     voyage NLRTM DEHAM

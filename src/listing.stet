@@ -12,6 +12,7 @@ pub table Mistake | message: Str {
   bad_part        | "expected `short`, `fore` or `aft`"
   unknown_port    | "that port isn't on the voyage"
   slot_is_filled  | "an earlier line filled that slot"
+  hidden_text     | "text follows a lone CR in a comment, and only LF ends a line"
 }
 
 pub data BadLine { number: Int, mistake: Mistake }
@@ -20,11 +21,23 @@ data Line { number: Int, text: Str }
 
 fn Line.error(self, mistake: Mistake) -> BadLine { BadLine { number: @number, mistake } }
 
+// A comment is skipped unless it has text after a CR, which an editor may show as the next line.
+fn is_skipped(line: Str) -> Bool {
+  (before_cr, after_cr) = line.trim().cut('\r')
+  line.is_blank() or (before_cr.starts_with("#") and (after_cr else "").is_blank())
+}
+
+// A comment that wasn't skipped is refused here, so that the first bad line is the one named.
+fn Line.words(self) -> List<Str> {
+  if @text.starts_with("#") { fail @error(:hidden_text) }
+  @text.words().list()
+}
+
 pub fn parse(text: Str) -> Plan {
   all_lines = text.trim_prefix("\u{feff}").lines()
   var lines = List<Line>()
   for index, line in all_lines {
-    if line.is_blank() or line.trim().starts_with("#") { continue }
+    if is_skipped(line) { continue }
     lines.push(Line { number: index + 1, text: line.trim() })
   }
 
@@ -33,7 +46,7 @@ pub fn parse(text: Str) -> Plan {
   voyage = parse_voyage(lines.get(1) else end)
   var covers = List<Cover>(), slots = Map<Address, Cargo>()
   for line in lines[2..] {
-    words = line.text.words().list()
+    words = line.words()
     if words.first() == "cover" {
       if covers.size == plan.max_covers { fail line.error(:many_covers) }
       covers.push(parse_cover(words) else fail line.error(:bad_cover))
@@ -48,12 +61,12 @@ pub fn parse(text: Str) -> Plan {
 }
 
 fn parse_ship(line: Line) -> ShipName {
-  if line.text.words().first() != "ship" { fail line.error(:bad_ship) }
+  if line.words().first() != "ship" { fail line.error(:bad_ship) }
   ShipName.of(line.text.trim_prefix("ship").trim()) else fail line.error(:bad_ship)
 }
 
 fn parse_voyage(line: Line) -> Voyage {
-  words = line.text.words().list()
+  words = line.words()
   if words.first() != "voyage" { fail line.error(:bad_voyage) }
   var names = List<PortName>()
   for word in words[1..] {

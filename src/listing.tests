@@ -81,6 +81,17 @@ test mistake_in {
   "cover 01-03 01-02"              => :bad_cover
   "cover 01-03 02-100"             => :bad_cover
   "cover 01-03"                    => :bad_cover
+  "# late\rcover 05-07 02-01"      => :hidden_text
+  "# late\r \r# more"              => :hidden_text
+  "# late\r \t\u{a0}\r"            => none
+  "\r# late"                       => none
+  "cover\n# late\rcargo"           => :bad_cover
+  "# late\rcargo\ncover"           => :hidden_text
+}
+
+test "a comment that hides the ship or the voyage is named as the mistake" {
+  expect parse("# a\rship A\rvoyage B\r") fails BadLine { number: 1, mistake: :hidden_text }
+  expect parse("ship A\n# a\rvoyage B\n") fails BadLine { number: 2, mistake: :hidden_text }
 }
 
 test "a listing begins with its ship and its voyage" {
