@@ -1,4 +1,5 @@
 // These tests run the real main on a simulated machine, with the real C module.
+import file_details
 import glue
 import server/scenarios { CommandResult, check_all_or_nothing, check_concurrent }
 import server/scenarios { read_file_bytes, run_command, write_file }
@@ -763,6 +764,29 @@ test "depart never overwrites its plan, and prints no list if it can't save" wit
     lost = run_command("depart small.bay --out nowhere/new.bay")
     expect lost.exit_code == 3 and lost.stdout.is_empty()
     expect lost == run_command("pack small.txt --out nowhere/new.bay")
+  })
+}
+
+const saving_commands: List<Text> = ["pack petrel.txt", "depart small.bay"]
+
+test "--out leaves a listing alone, even through a link" with scenarios {
+  (command, out) = (each(saving_commands), each("small.txt", "link.bay"))
+  with_tool(() => {
+    file_details.make_symlink("small.txt", "link.bay")
+    expect run_command("{command} --out {out}")
+      == refusal("{out}: it isn't a plan file, so --out won't replace it")
+    expect read_file_bytes("small.txt") == small_listing.bytes
+  })
+}
+
+test "--out leaves a file that can't be read" with scenarios {
+  command = each(saving_commands)
+  with_tool(() => {
+    write_file("old.bay", small_file())
+    file_details.chmod("old.bay", 0o200)
+    expect run_command("{command} --out old.bay")
+      == CommandResult { exit_code: 3, stderr: "bayplan: old.bay: access is denied\n" }
+    expect read_file_bytes("old.bay") == small_file()
   })
 }
 
