@@ -325,6 +325,16 @@ spec fn was_a_problem_found() -> Bool {
   any problems.find(_) returned found { not found.is_empty() }
 }
 
+// Whether the path was seen to lead to no ordinary file, to an empty one or to a plan.
+spec fn has_nothing_to_lose(path: Path) -> Bool {
+  (any io.stat(asked) returned found {
+    asked == path and not (found is some(file) and file.kind == :file and file.size != 0)
+  })
+    or every contents: List<u8> {
+      if io.holds(path.display(), contents) { contents.starts_with("BAYP") }
+    }
+}
+
 fn run(command: Command) -> Outcome {
   // No command prints or saves anything until it has reported a plan's problems.
   claim before io.write_stdout(_) { report_problems returned _ and are_all_plans_reported() }
@@ -339,6 +349,9 @@ fn run(command: Command) -> Outcome {
   // A plan with problems never passes as sound, and a sound one is never called flawed.
   claim if succeeds and result == :sound { not was_a_problem_found() }
   claim if succeeds and result == :flawed { was_a_problem_found() }
+
+  // A save never replaces a file that holds something other than a plan.
+  claim before io.save(path, _) { has_nothing_to_lose(path) }
 
   // Only a listing can be of any size. No more of another file is read than a plan can fill.
   claim before io.read(_, limit) { command is :pack(_, _) or limit == reader.max_file_size }

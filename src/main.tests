@@ -790,6 +790,24 @@ test "--out leaves a file that can't be read" with scenarios {
   })
 }
 
+test "--out replaces a file just if it's empty or begins as a plan does" (rest: List<u8>)
+    with scenarios {
+  (command, start) = (each(saving_commands), each("", "BAY", "BAYP", "bayp", " BAYP"))
+  before = concat([start, rest])
+  with_tool(() => {
+    usual = run_command("{command} --out new.bay")
+    write_file("old", before)
+    ran = run_command("{command} --out old")
+    if before.is_empty() or before.starts_with("BAYP") {
+      expect ran == usual and ran.exit_code == 0
+      expect read_file_bytes("old") == read_file_bytes("new.bay")
+    } else {
+      expect ran == refusal("old: it isn't a plan file, so --out won't replace it")
+      expect read_file_bytes("old") == before
+    }
+  })
+}
+
 const full_skua_listing = """
   ship Skua
   voyage NLRTM DEHAM DKAAR
