@@ -26,6 +26,7 @@
 11. A crane's list misses no box that's due in its bays at that port.
 12. A crane's list has no lift that the port's whole list doesn't have.
 13. A list's heading says "provisional" just when its port isn't the plan's first.
+14. `--out` never replaces a file that holds something other than a plan.
 
 ## Other rules
 - Halves match if a fore half and an aft half have the same number, row and tier, and the aft one is
@@ -78,8 +79,12 @@
 - An option that's given twice is refused, so `lifts` lists one port or all of them.
 - A file that's larger than any plan, which is about 2.5 MB, is refused before either reader sees it.
   A listing can be of any size.
-- A damaged file is refused whole. `pack` replaces its output file, unless that's the listing itself.
-- `pack` can write to /dev/stdout, but refuses a named pipe or `>(command)`, and exits with 3.
+- A damaged file is refused whole.
+- What `--out` holds is looked at last, just before the save. So the other refusals come first, such as
+  that of the command's own input, and `depart` has by then reported any box with no slot. An empty
+  file is replaced even if it can't be read, and a device is written to without a look.
+- `pack` can write to /dev/stdout, which counts as the file that it leads to, so `>> notes.txt` is
+  refused. It refuses a named pipe or `>(command)`, and exits with 3.
 - `pack` names a listing's first bad line, counting by LFs. A comment begins at its `#`, so a CR before
   that is just white space. After a CR in one, white space is whatever a blank line may hold, which
   includes Unicode's spaces. No other character, such as a form feed or U+2028, ends a comment.

@@ -67,6 +67,10 @@ standard error and left out of the list and the saved plan, and the exit code is
 by port with `lifts NEXT` and `depart NEXT`. It's refused if NEXT is the plan itself, and at the
 voyage's last port, since a file needs a port.
 
+For `pack` and `depart` alike, `--out` replaces an ordinary file only if it's empty or begins with
+`BAYP`, as a plan does even if it's damaged. Any other is left untouched, even behind a link, and no
+list is printed. The exit code is then 2, or 3 if the file can't be read.
+
 `compare PLAN --against OTHER` gives the new reader a second file, to show how two plans differ.
 
 Every command first reports the plan's problems on standard error, such as covers that overlap,
@@ -77,8 +81,8 @@ with problems. To mend a plan, edit what `slots` prints and pack it again.
 |-|-|
 | 0 | All is well |
 | 1 | The job was done, but the plan has problems |
-| 2 | The command line is wrong, a file can't be read or is damaged, or `depart` refuses the plan |
-| 3 | The output couldn't be written |
+| 2 | The command line is wrong, an input can't be read or is damaged, `--out` names a file that isn't a plan, or `depart` refuses the plan |
+| 3 | The output couldn't be written, or the file that it would replace can't be read |
 | 4 | `compare` found a difference |
 | 5 | `depart` did its job, but a box had no slot and stays ashore |
 
@@ -174,6 +178,11 @@ tested.
   an opened cover is closed before anything stands on it.
 - No box is set down with an empty slot between it and the hold's floor or the deck.
 - No two boxes get the same slot, and the departure plan has no problems.
+
+**Saving.** No command saves to a path until it has seen that the path leads to no ordinary file, to
+an empty one, or to one that begins with `BAYP`. That doesn't cover another program writing the file
+between that look and the save. That such a file is then replaced, and how any other is refused, are
+only tested.
 
 **Stacks.** Each box is put in exactly one stack. A stack's bays are just those that its boxes tie
 together, and no two stacks overlap. A cover is taken to meet a box or a stack just when it lies

@@ -131,8 +131,20 @@ fn would_overwrite(source: cli.File, out: cli.File) -> Bool {
   io.is_same_file(source.path(), out.path()) catch e { fail not_saved(e) }
 }
 
+// A damaged plan is replaced too, so its first bytes decide. A pipe or a device is never read.
+fn can_replace(path: Path) -> Bool {
+  found = io.stat(path) else return true
+  if found.kind != :file or found.size == 0 { return true }
+  io.open(path).read_exact(0, reader.signature.size) == reader.signature.bytes
+}
+
 fn save_plan(out: cli.File, loaded: Plan) {
   packed = Legacy.pack(loaded) catch _ { panic("every Plan fits the C module's layout") }
+  is_replaceable = can_replace(out.path()) catch e { fail not_saved(e) }
+  if not is_replaceable {
+    fail bad_input("{out}: it isn't a plan file, so --out won't replace it")
+  }
+
   io.save(out.path(), packed) catch e { fail not_saved(e) }
 }
 

@@ -32,6 +32,9 @@ pub Damage is Shown {
   }
 }
 
+// Every plan file begins with this.
+pub const signature = "BAYP"
+
 const header_size = 35
 const ship_size = 24
 const port_size = 8
@@ -58,7 +61,7 @@ pub fn read(file: [u8]) -> Plan {
     file.load_be32(file.size - 4) == crc.crc32(0, file[..file.size - 4])
   }
 
-  if file.size < header_size or not file.starts_with("BAYP") { fail Damage.not_a_plan }
+  if file.size < header_size or not file.starts_with(signature) { fail Damage.not_a_plan }
   if file[4] != 1 { fail Damage.unknown_version(file[4]) }
 
   covers_at = header_size + Int(file[5]) * port_size

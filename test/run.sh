@@ -54,7 +54,28 @@ ln -s petrel.bay link.bay
 expect_exit 2 depart petrel.bay --out link.bay
 cmp petrel.bay again.bay
 
-# It's saved even if the return list can't be printed.
+# A plan can go to standard output, unless that leads to a file which holds something else.
+"$PROGRAM" pack listing.txt --out /dev/stdout | cmp - petrel.bay
+expect_exit 0 pack listing.txt --out /dev/stdout
+cmp out petrel.bay
+expect_exit 0 pack listing.txt --out /dev/null
+echo 'my notes' > notes.txt
+code=0
+"$PROGRAM" pack listing.txt --out /dev/stdout >> notes.txt 2> err || code=$?
+test $code = 2
+expect_text err "isn't a plan file"
+test "$(cat notes.txt)" = 'my notes'
+
+# A named pipe is refused without waiting to read it.
+mkfifo pipe
+expect_exit 3 pack listing.txt --out pipe
+
+# A damaged plan is replaced, even if it's too large to be read as one.
+{ cat petrel.bay; head -c 3000000 /dev/zero; } > padded.bay
+expect_exit 0 pack listing.txt --out padded.bay
+cmp padded.bay petrel.bay
+
+# The plan on departure is saved even if the return list can't be printed.
 if [ -w /dev/full ]; then
   code=0
   "$PROGRAM" depart petrel.bay --out next.bay > /dev/full 2> err || code=$?
