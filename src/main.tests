@@ -322,6 +322,69 @@ test "lifts gives a crane its share of every port's list, or of one" with scenar
   })
 }
 
+test "two cranes that are sent to one box are both told so" with scenarios {
+  bays = each("01-01", "03-07")
+  with_tool(() => {
+    expect run_command("pack petrel.txt --out petrel.bay") == CommandResult {}
+    expect run_command("lifts petrel.bay --port DEHAM --bays {bays}").stdout
+      .contains(". discharge  020004 HLXU2000017 long for DEHAM, shared\n")
+  })
+}
+
+const two_hatch_listing = """
+  # Two hatches, with CRLF and no last LF.
+  ship Skua
+  voyage NLRTM DEHAM DKAAR
+  cover 01-03 02-01
+  010002 MSKU1000016 short NLRTM
+  030002 MSKU1000021 short DKAAR
+  010004 HLXU2000017 fore DEHAM
+  030004 HLXU2000017 aft DEHAM
+  030102 TGHU4000011 short NLRTM
+  010282 CMAU3000014 short DKAAR
+  050002 OOLU5000016 short NLRTM
+  cover 05-07 02-01
+  """
+
+test "a lift is shared just if the rest of the ship's cranes have it too" with scenarios {
+  with_tool(() => {
+    write_file("b.txt", two_hatch_listing.replace("\n", "\r\n"))
+    expect run_command("pack b.txt --out a.bay") == CommandResult {}
+    expect run_command("lifts a.bay --port NLRTM --bays 01-01") == CommandResult {
+      stdout: """
+        NLRTM, bays 01-01: 1 box to discharge, 2 to lift aside, 1 cover to open
+          1. lift aside 010282 CMAU3000014 short for DKAAR, shared
+          2. open       cover 1, bays 01-03 rows 02-01, shared
+          3. lift aside 020004 HLXU2000017 long for DEHAM, needs a new slot
+          4. discharge  010002 MSKU1000016 short for NLRTM
+
+        """,
+    }
+
+    expect run_command("lifts a.bay --bays 03-07") == CommandResult {
+      stdout: """
+        NLRTM, bays 03-07: 2 boxes to discharge, 1 to lift aside, 2 covers to open
+          1. lift aside 010282 CMAU3000014 short for DKAAR, shared
+          2. open       cover 1, bays 01-03 rows 02-01, shared
+          3. discharge  030102 TGHU4000011 short for NLRTM
+          4. open       cover 2, bays 05-07 rows 02-01
+          5. discharge  050002 OOLU5000016 short for NLRTM
+
+        DEHAM, bays 03-07: 1 box to discharge, 1 to lift aside, 1 cover to open (provisional until the ship leaves NLRTM)
+          1. lift aside 010282 CMAU3000014 short for DKAAR, shared
+          2. open       cover 1, bays 01-03 rows 02-01, shared
+          3. discharge  020004 HLXU2000017 long for DEHAM, shared
+
+        DKAAR, bays 03-07: 2 boxes to discharge, 0 to lift aside, 1 cover to open (provisional until the ship leaves DEHAM)
+          1. discharge  010282 CMAU3000014 short for DKAAR, shared
+          2. open       cover 1, bays 01-03 rows 02-01
+          3. discharge  030002 MSKU1000021 short for DKAAR
+
+        """,
+    }
+  })
+}
+
 test "bays with no work, or beyond the ship, get just a heading" with scenarios {
   idle = each("05-07", "11-99")
   with_tool(() => {
