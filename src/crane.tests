@@ -7,12 +7,14 @@ pub data Crane { first: Int, last: Int }
 
 pub fn Crane.bays(self) -> Text { "{bay_text(@first)}-{bay_text(@last)}" }
 
-// `words` is all of a line after its number.
+const shared_mark = ", shared"
+
+// `words` is all of a line after its number, but for the mark of a shared lift.
 data Lift { thing: Thing, words: Text }
 
 fn read_lifts(ship: Model, list: Str) -> List<Lift> {
   list.lines()[1..].map(line => {
-    (_, some(words)) = line.cut_text(". ") else panic("no number: {line}")
+    (_, some(words)) = line.trim_suffix(shared_mark).cut_text(". ") else panic("no number: {line}")
     thing = ship.things.first_where(each => words.trim_suffix(mark).ends_with(each.name))
       else panic("not on the ship: {line}")
     Lift { thing, words }
@@ -27,10 +29,10 @@ fn Crane.reaches_all_of(self, thing: Thing) -> Bool {
   thing.cells.all(cell => @first <= cell.bay <= @last)
 }
 
-// Cuts the crane's list out of the port's whole one, as a planner would by hand.
-pub fn Crane.expected_list(self, ship: Model, call: Int, whole: Str) -> Text {
+// Cuts the crane's lifts out of the port's, as a planner would by hand.
+fn Crane.cut_from(self, port_lifts: [Lift], call: Int) -> List<Lift> {
   var kept = List<Lift>()
-  for lift in reverse read_lifts(ship, whole) {
+  for lift in reverse port_lifts {
     if @reaches_all_of(lift.thing)
         or (lift.thing.call == call and @reaches_part_of(lift.thing))
         or kept.any(later => lift.thing.is_over(later.thing)) {
@@ -38,6 +40,14 @@ pub fn Crane.expected_list(self, ship: Model, call: Int, whole: Str) -> Text {
     }
   }
 
+  kept
+}
+
+pub fn Crane.expected_list(self, ship: Model, call: Int, whole: Str) -> Text {
+  port_lifts = read_lifts(ship, whole)
+  kept = @cut_from(port_lifts, call)
+  others = Crane { first: 0, last: @first - 1 }.cut_from(port_lifts, call)
+    + Crane { first: @last + 1, last: 49 }.cut_from(port_lifts, call)
   due = kept.count(lift => lift.words.starts_with("discharge")).with_noun("box", "boxes")
   aside = kept.count(lift => lift.words.starts_with("lift aside"))
   covers = kept.count(lift => lift.words.starts_with("open")).with_noun("cover", "covers")
@@ -45,7 +55,7 @@ pub fn Crane.expected_list(self, ship: Model, call: Int, whole: Str) -> Text {
   var text = "{ports[call]}, bays {@bays()}: {counts}{warnings[call]}\n"
   for step, lift in kept {
     number = "{step + 1}".pad_start("{kept.size}".size)
-    text.add("  {number}. {lift.words}\n")
+    text.add("  {number}. {lift.words}{if others.has(lift) { shared_mark } else { "" }}\n")
   }
 
   text
@@ -74,5 +84,13 @@ pub fn expect_cranes_share_the_work(ship: Model, whole: Str, fore: Str, aft: Str
       or thing.room.all(cell => cell.bay >= aft_bay)
   ) {
     expect crane_lifts == port_lifts
+  }
+}
+
+// For two cranes with no bay in common. Any lift that both have has to be marked in both lists.
+pub fn expect_common_lifts_are_marked(ship: Model, one: Str, other: Str) {
+  for thing in ship.things {
+    lines = [one, other].filter_map(list => list.lines().first_where(line => line.contains(thing.name)))
+    if lines.size == 2 { expect lines.all(line => line.ends_with(shared_mark)) }
   }
 }

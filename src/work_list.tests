@@ -1,4 +1,4 @@
-import ./crane { Crane, expect_cranes_share_the_work }
+import ./crane { Crane, expect_common_lifts_are_marked, expect_cranes_share_the_work }
 import ./model { Model, Stowage, crowded, patchy, sound }
 import ./problems
 
@@ -33,19 +33,26 @@ fn list_for(worker: Crane, vessel: Ship, voyage: Voyage, call: Size) -> Text {
   show(vessel, voyage, call, Bays.read(worker.bays()) else panic("a crane's bays are in order"))
 }
 
-// Tries every run of the model ship's five bays, and every place where two cranes could meet.
+// Tries every run of the model ship's five bays, every two runs that are apart, and every place
+// where two cranes could meet.
 fn expect_cranes_get_their_shares(stowage: Stowage, call: model.Call) {
   modeled = Model(stowage)
   loaded = modeled.plan()
   vessel = Ship(loaded)
   whole = show(vessel, loaded.voyage, call)
   bow = stowage.region.first_bay
+  var earlier = List<(Crane, Text)>()
   for first in bow..bow + 5 {
     for last in first..bow + 5 {
       worker = Crane { first, last }
       list = list_for(worker, vessel, loaded.voyage, call)
       expect list == worker.expected_list(modeled, call, whole)
       worker.expect_it_can_work_alone(modeled, call, list)
+      for (other, other_list) in earlier {
+        if other.last < first { expect_common_lifts_are_marked(modeled, other_list, list) }
+      }
+
+      earlier.push((worker, list))
     }
   }
 
