@@ -1,11 +1,7 @@
 # Notes
 
 ## Open questions
-- What should `lifts --bays` do when the bays end inside a cover or a long box? The ticket leaves the
-  rest of the ship to other cranes, but then a list could open a cover with a box still on it, or lift
-  a box from under another, against rule 2. So the list also has whatever is above its own lifts, even
-  outside its bays. Such a lift is in the neighboring crane's list too, and so is a due long box with
-  an end in each crane's bays. Would the owner rather have such bays refused?
+None.
 
 ## Rules that must always hold
 1. A long container counts as one box and one lift.
@@ -27,6 +23,7 @@
 12. A crane's list has no lift that the port's whole list doesn't have.
 13. A list's heading says "provisional" just when its port isn't the plan's first.
 14. `--out` never replaces a file that holds something other than a plan.
+15. If two cranes with no bay in common have the same lift, both lines say "shared".
 
 ## Other rules
 - Halves match if a fore half and an aft half have the same number, row and tier, and the aft one is

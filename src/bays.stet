@@ -24,6 +24,14 @@ fn parse_bay(digits: Str) -> Bay? {
   if digits.size == 2 { Bay.of(try digits.parse_digits(10)) } else { none }
 }
 
+// All the bays before these, and all those after them, where there are any.
+pub fn Bays.rest_of_ship(self) -> List<Bays> {
+  var sides = List<Bays>()
+  if @first > 1 { sides.push(Bays { first: 1, last: @first - 2 }) }
+  if @last < 99 { sides.push(Bays { first: @last + 2, last: 99 }) }
+  sides
+}
+
 fn Bays.has(self, bay: Bay) -> Bool { @first <= bay <= @last }
 
 // Whether lifting this piece is the work of the crane on these bays. One that's only partly in them

@@ -12,6 +12,18 @@ test "two numbers of two digits are read just if they're odd and in order" {
   }
 }
 
+fn rest_of(text: Str) -> Text {
+  bays = Bays.read(text) else panic("{text} isn't a run of bays")
+  bays.rest_of_ship().map(side => "{side}").join(" ")
+}
+
+test rest_of {
+  "01-99" => ""
+  "01-01" => "03-99"
+  "99-99" => "01-97"
+  "03-97" => "01-01 99-99"
+}
+
 test "any other form is refused" {
   text = each(
     "",

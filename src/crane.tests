@@ -90,7 +90,8 @@ pub fn expect_cranes_share_the_work(ship: Model, whole: Str, fore: Str, aft: Str
 // For two cranes with no bay in common. Any lift that both have has to be marked in both lists.
 pub fn expect_common_lifts_are_marked(ship: Model, one: Str, other: Str) {
   for thing in ship.things {
-    lines = [one, other].filter_map(list => list.lines().first_where(line => line.contains(thing.name)))
+    lines =
+      [one, other].filter_map(list => list.lines().first_where(line => line.contains(thing.name)))
     if lines.size == 2 { expect lines.all(line => line.ends_with(shared_mark)) }
   }
 }

@@ -83,6 +83,18 @@ pub fn lifts_in(vessel: Ship, call: Size, only_bays: Bays?) -> List<Size> {
   if only_bays is some(bays) { share_of(vessel, call, bays) } else { lifts_at(vessel, call) }
 }
 
+// For each piece, whether a crane on the rest of the ship has it in its share. A port's whole list
+// leaves no bays to another crane.
+pub fn lifted_by_others(vessel: Ship, call: Int, only_bays: Bays?) -> List<Bool> {
+  var is_lifted = List.filled(vessel.pieces.size, false)
+  bays = only_bays else return is_lifted
+  for side in bays.rest_of_ship() {
+    for lift in share_of(vessel, call, side) { is_lifted[lift] = true }
+  }
+
+  is_lifted
+}
+
 // A blocker of the whole list's lifts is in that list, so adding blockers never leads outside it.
 proof fn stays_within(vessel: Ship, call: Int, moves: [Bool], whole: [Bool], from: Size) {
   require moves.size == whole.size == vessel.pieces.size, from <= moves.size

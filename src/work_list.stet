@@ -36,6 +36,10 @@ fn mark(piece: Piece, staying: Staying) -> Str {
   if staying.needs_new_slot(piece) { ", needs a new slot" } else { "" }
 }
 
+fn shared_mark(is_shared: Bool) -> Str {
+  if is_shared { ", shared" } else { "" }
+}
+
 // A later port's list takes each box to be where the plan has it, which `depart` may change.
 fn warning(voyage: Voyage, call: Size) -> Text {
   if call == 0 { "" } else { " (provisional until the ship leaves {voyage[call - 1]})" }
@@ -51,14 +55,16 @@ pub fn show(vessel: Ship, voyage: Voyage, call: Size, only_bays: Bays? = none) -
     heading.ends_with(" (provisional until the ship leaves {voyage[call - 1]})")
   }
 
-  // Each lift has a line, with its place in the order, what to do with its piece and any mark.
+  // Each lift has a line, with its place in the order, what to do with its piece and any marks.
   claim if lifting.lifts_in(vessel, call, only_bays) returns planned
-      and Staying(vessel, call) returns kept {
+      and Staying(vessel, call) returns kept
+      and lifting.lifted_by_others(vessel, call, only_bays) returns others {
     every step, lift in planned {
       piece = vessel.pieces[lift]
       number = "{step + 1}".pad_start("{planned.size}".size + 2)
       name = describe(piece, voyage)
-      result.contains("{number}. {action(piece, call).label} {name}{mark(piece, kept)}\n")
+      ending = "{mark(piece, kept)}{if others[lift] { ", shared" } else { "" }}"
+      result.contains("{number}. {action(piece, call).label} {name}{ending}\n")
     }
   }
 
@@ -72,10 +78,12 @@ pub fn show(vessel: Ship, voyage: Voyage, call: Size, only_bays: Bays? = none) -
   var text = "{voyage[call]}{extent}: {counts}{warning(voyage, call)}\n"
   width = "{lifts.size}".size + 2
   staying = Staying(vessel, call)
+  is_shared = lifting.lifted_by_others(vessel, call, only_bays)
   for step, lift in lifts {
     number = "{step + 1}".pad_start(width)
     piece = vessel.pieces[lift]
-    text.add("{number}. {actions[step].label} {describe(piece, voyage)}{mark(piece, staying)}\n")
+    marks = "{mark(piece, staying)}{shared_mark(is_shared[lift])}"
+    text.add("{number}. {actions[step].label} {describe(piece, voyage)}{marks}\n")
   }
 
   text
