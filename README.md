@@ -157,8 +157,10 @@ cargo. Also:
   doesn't have. Its lifts are in the same order as there.
 - It has every lift of the whole list that lies wholly in its bays. Apart from those and its due boxes,
   it has only what's above another of its lifts.
+- A lift's line is given `, shared`, after any other mark, just when some crane with no bay in common
+  would have that lift too, whatever that crane's bays are. A port's whole list is never given it.
 
-**The mark.** src/restowing.stet states these in terms of the plan's own slots.
+**A new slot.** src/restowing.stet states these in terms of the plan's own slots.
 - A box is found to need a new slot just when it's a whole long box that stays on board, and more boxes
   stay under one of its ends than under the other.
 - In a plan with no problems, those are exactly the boxes that would tilt when put back. That's with
@@ -202,7 +204,7 @@ its size. That the largest plan fits the limit is only tested.
   mended. Nothing is proved about the C code, but what it returns is checked against the layout's
   limits on every call.
 - The words that name a problem, a box, a cover or an action, and the number of each exit code.
-- The mark's words, and that they're printed for just the boxes that were found to need a new slot.
+- The words `needs a new slot`, and that they're printed for just the boxes that were found to need one.
 - The rest of a list's heading, its order from bow to stern, and that its text has its lines in order
   and no others. A model crane follows the printed lists on generated ships, which have unmatched
   halves, gaps and up to 12 covers. It also follows what the command prints for 12 such ships.

@@ -24,6 +24,10 @@ fn parse_bay(digits: Str) -> Bay? {
   if digits.size == 2 { Bay.of(try digits.parse_digits(10)) } else { none }
 }
 
+pub spec fn Bays.is_apart_from(self, other: Bays) -> Bool {
+  @last < other.first or other.last < @first
+}
+
 // All the bays before these, and all those after them, where there are any.
 pub fn Bays.rest_of_ship(self) -> List<Bays> {
   var sides = List<Bays>()

@@ -86,6 +86,24 @@ pub fn lifts_in(vessel: Ship, call: Size, only_bays: Bays?) -> List<Size> {
 // For each piece, whether a crane on the rest of the ship has it in its share. A port's whole list
 // leaves no bays to another crane.
 pub fn lifted_by_others(vessel: Ship, call: Int, only_bays: Bays?) -> List<Bool> {
+  claim result.size == vessel.pieces.size
+
+  // Every lift of the lists for the rest of the ship is flagged.
+  claim if only_bays is some(own) and own.rest_of_ship() returns sides {
+    every side in sides {
+      every lift in share_of(vessel, call, side) { result[lift] }
+    }
+  }
+
+  // A piece is flagged only if a crane with no bay in common has it.
+  claim every index, flag in result {
+    if flag {
+      only_bays is some(own) and any other: Bays {
+        other.is_apart_from(own) and share_of(vessel, call, other).has(index)
+      }
+    }
+  }
+
   var is_lifted = List.filled(vessel.pieces.size, false)
   bays = only_bays else return is_lifted
   for side in bays.rest_of_ship() {
@@ -93,6 +111,39 @@ pub fn lifted_by_others(vessel: Ship, call: Int, only_bays: Bays?) -> List<Bool>
   }
 
   is_lifted
+}
+
+// Whatever bays another crane is given, if none is among these, each of its lifts is flagged.
+pub proof fn no_other_cranes_lift_is_missed(vessel: Ship, call: Size, bays: Bays, other: Bays) {
+  require other.is_apart_from(bays)
+  claim if lifted_by_others(vessel, call, bays) returns flags
+      and lifts_in(vessel, call, other) returns theirs {
+    every lift in theirs { flags[lift] }
+  }
+
+  side = if other.last < bays.first {
+    Bays { first: 1, last: bays.first - 2 }
+  } else {
+    Bays { first: bays.last + 2, last: 99 }
+  }
+
+  prove bays.rest_of_ship().has(side)
+  more_bays_keep_every_lift(vessel, call, other, side, 0)
+}
+
+// From the bottom up, each lift of the smaller share is its crane's own or blocks a later one.
+proof fn more_bays_keep_every_lift(vessel: Ship, call: Size, few: Bays, more: Bays, from: Size) {
+  require more.first <= few.first, few.last <= more.last, from <= vessel.pieces.size
+  claim if share_of(vessel, call, few) returns before
+      and share_of(vessel, call, more) returns after {
+    every lift in before {
+      if lift >= from { after.has(lift) }
+    }
+  }
+
+  decreases vessel.pieces.size - from
+
+  if from < vessel.pieces.size { more_bays_keep_every_lift(vessel, call, few, more, from + 1) }
 }
 
 // A blocker of the whole list's lifts is in that list, so adding blockers never leads outside it.
