@@ -64,6 +64,15 @@ test "pack refuses a comment that hides a slot behind a lone CR" with scenarios 
   })
 }
 
+test "pack refuses a cover line that's cut short" with scenarios {
+  with_tool(() => {
+    write_file("p.txt", "ship Tern\nvoyage A B\n010102 MSKU0000001 short A\ncover 01-03 02-0")
+    expect run_command("pack p.txt --out p.bay")
+      == refusal("p.txt: line 4: {listing.Mistake.bad_cover.message}")
+    expect read_file_bytes("p.bay") is none
+  })
+}
+
 test "a file that's missing or isn't a plan is refused" with scenarios {
   with_tool(() => {
     expect run_command("slots none.bay") == refusal("none.bay: no such file or folder")
