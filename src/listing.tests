@@ -1,4 +1,4 @@
-import ./samples { AnyPlan, small_plan }
+import ./samples { AnyPlan, AnySlot, small_plan }
 
 const sample = """
   # Comments, blank lines and extra spaces are skipped.
@@ -52,6 +52,27 @@ test "with mixed line endings, a listing is read whole, or refused where two lin
 
 test "what's shown reads back the same" (any_plan: AnyPlan) {
   expect parse(show(any_plan.plan())) == any_plan.plan()
+}
+
+test "a cover or a slot that's cut short is refused, unless it still names a port" (
+  cover: Cover,
+  slot: AnySlot,
+) {
+  whole = AnyPlan { last_call: 11, covers: [cover], slots: [slot] }.plan()
+  [ship, voyage, cover_line, slot_line] = show(whole).lines() else panic("there are four lines")
+  for line in [cover_line, slot_line] {
+    for size in 1..line.size {
+      if whole.voyage.any(name => line[..size].ends_with(" {name}")) { continue }
+      expect parse("{ship}\n{voyage}\n{line[..size]}") fails BadLine { number: 3, .. }
+    }
+  }
+}
+
+test "a cover is read just if each of its numbers has two digits" {
+  widths = List.filled_by(4, _ => each(1, 2, 3))
+  numbers = List.filled_by(4, at => [1, 3, 2, 1][at].zero_pad(widths[at]))
+  line = "cover {numbers[0]}-{numbers[1]} {numbers[2]}-{numbers[3]}"
+  expect mistake_in(line) == if widths == [2, 2, 2, 2] { none } else { Mistake.bad_cover }
 }
 
 fn mistake_in(line: Str) -> Mistake? {
