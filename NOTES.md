@@ -50,7 +50,6 @@ None.
 - A crane's own lifts are those of the port's list that lie wholly in its bays, and each due box with
   a slot in them. An unmatched half lies in just its own slot for this. A cover, or a long box to lift
   aside, that's only partly in the bays is listed just if it's above another of the crane's lifts.
-- `--bays` needs both digits, so `5-7` is refused, although a listing's cover may be written that way.
 - `lifts` takes a box that's lifted aside to go back into its own stack, in the same order, and nothing
   new to be loaded. So it can be in the way again, and keeps its name even if it now stands lower.
 - A return list has the sections of the ship as it arrived, and goes from the bottom up in each: hold,

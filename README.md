@@ -106,7 +106,7 @@ of its own.
 A slot's address has two digits each for bay, row and tier. Bays are odd, from the bow, and the lists
 name a long box by the even bay between its halves. From left to right, rows go … 04, 02, 00, 01,
 03 …. Tiers are even, from 02 in the hold and from 82 on deck. A cover gives its first and last bays,
-and its leftmost and rightmost rows.
+and its leftmost and rightmost rows, with exactly two digits for each.
 
 A file doesn't give the shape of the ship, which sets three limits:
 - Every stack in the hold starts at tier 02. A hold whose floor steps up has to be numbered from its

@@ -14,14 +14,10 @@ pub Bays is FromText {
   misfit = "must be two odd bays in order, of two digits each, as in 05-07"
 
   fn read(text: Str) -> Bays? {
-    (from, some(to)) = text.cut('-') else return none
-    (first, last) = (try parse_bay(from), try parse_bay(to))
+    (from, to) = try listing.parse_range(text)
+    (first, last) = (try Bay.of(from), try Bay.of(to))
     if first <= last { Bays { first, last } } else { none }
   }
-}
-
-fn parse_bay(digits: Str) -> Bay? {
-  if digits.size == 2 { Bay.of(try digits.parse_digits(10)) } else { none }
 }
 
 pub spec fn Bays.is_apart_from(self, other: Bays) -> Bool {

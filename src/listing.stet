@@ -83,9 +83,11 @@ fn parse_cover(words: [Str]) -> Cover? {
   Cover.spanning(first, last, left, right)
 }
 
-fn parse_range(word: Str) -> (Int, Int)? {
-  (from, to) = word.cut('-')
-  (try from.parse_digits(10), try (try to).parse_digits(10))
+// Reads what `range` writes. Each number needs both digits, or one that's cut short would pass.
+pub fn parse_range(word: Str) -> (Int, Int)? {
+  (from, some(to)) = word.cut('-') else return none
+  if from.size != 2 or to.size != 2 { return none }
+  (try from.parse_digits(10), try to.parse_digits(10))
 }
 
 fn parse_slot(words: [Str], voyage: Voyage) -> (Address, Cargo) {
