@@ -38,7 +38,7 @@ None.
   pile, only the lowest box is.
 - With no cover over it, a hold is open. A deck stack with neither cover nor cargo below it stands on
   the deck.
-- A number that two boxes share is reported. A number's check digit isn't checked.
+- A number that two boxes share is reported.
 - A box blocks everything below it in its bays and row, even across a gap.
 - Covers are numbered from 1 in the file's order, and are all shut when the ship arrives. If two
   overlap, both are opened for a box that's under both.
@@ -84,4 +84,3 @@ None.
 - `pack` names a listing's first bad line, counting by LFs. A comment begins at its `#`, so a CR before
   that is just white space. After a CR in one, white space is whatever a blank line may hold, which
   includes Unicode's spaces. No other character, such as a form feed or U+2028, ends a comment.
-- A listing has no end mark, so one that's cut short between lines is packed as a smaller plan.

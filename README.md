@@ -108,14 +108,21 @@ name a long box by the even bay between its halves. From left to right, rows go 
 03 …. Tiers are even, from 02 in the hold and from 82 on deck. A cover gives its first and last bays,
 and its leftmost and rightmost rows, with exactly two digits for each.
 
-A file doesn't give the shape of the ship, which sets three limits:
+Two kinds of mistake in a listing go unnoticed:
+- A listing that's cut between lines, or from NLRTM2 to NLRTM, can't be told from a whole one.
+- Check digits aren't checked, so a mistyped number can pass.
+
+A file doesn't give the shape of the ship, which sets these limits:
 - Every stack in the hold starts at tier 02. A hold whose floor steps up has to be numbered from its
   own floor in each stack, or the lowest box on a step is reported as unsupported.
+- A long box across a step in the hold's floor can't be recorded as sound. Its halves are reported as
+  unmatched if their tiers differ, and it's reported as unsupported if they don't.
 - A file doesn't say where the deck is solid, so a deck box with no cover is reported only if there's
   cargo straight below it. One over an empty part of an open hold passes as sound.
 - `depart` puts a marked box only on top of what's left of a stack that had a long box on arrival, even
   if that's nothing, on deck or in the hold. It has to lie level, and no higher than that stack stood on
   arrival. So a box may be left ashore although the real ship has room for it.
+- `depart` doesn't know of stacks that an earlier port emptied, since they aren't in the saved plan.
 
 ## What's proved
 The proofs begin at the plan that a reader returns. That it's what the file holds is only tested, and
