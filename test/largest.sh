@@ -71,6 +71,7 @@ done
 without_numbers() { sed -n 's/^ *[0-9]*\. //p' "$@"; }
 run_flawed lifts largest.bay --port P254 --bays 01-47 > fore.txt
 run_flawed lifts largest.bay --port P254 --bays 49-99 > aft.txt
+head -n 1 aft.txt | grep -q ' to open (provisional until the ship leaves P253)$'
 test "$(without_numbers fore.txt aft.txt | cksum)" = "$(without_numbers lifts.txt | cksum)"
 
 # With just its first 25 covers, the plan is sound. No two boxes of a stack are for one port, so each
@@ -85,6 +86,14 @@ test "$(grep -c ', needs a new slot$' lifts.txt)" = $((20 * $(grep -c ' short P0
 test "$(grep -cE '\. discharge  5[01]' crane.txt)" = "$(grep -c '^51.* P0$' sound.txt)"
 test "$(sed '/\. open /q' crane.txt | grep -c ' BIGU')" = 900
 test "$(grep -c '\. discharge  49' crane.txt)" = 0
+
+# It shares those, and the cover, with the crane on the other half. Just the lines that both have
+# are marked.
+"$PROGRAM" lifts sound.bay --port P0 --bays 01-49 > fore.txt
+without_numbers crane.txt fore.txt | sort | uniq -d > common.txt
+test "$(wc -l < common.txt)" -gt 901
+without_numbers crane.txt | grep ', shared$' | sort | cmp - common.txt
+without_numbers fore.txt | grep ', shared$' | sort | cmp - common.txt
 
 # There isn't room for all of those. Each box that isn't discharged sails on, or is reported.
 code=0
