@@ -127,7 +127,6 @@ pub proof fn no_other_cranes_lift_is_missed(vessel: Ship, call: Size, bays: Bays
     Bays { first: bays.last + 2, last: 99 }
   }
 
-  prove bays.rest_of_ship().has(side)
   more_bays_keep_every_lift(vessel, call, other, side, 0)
 }
 
