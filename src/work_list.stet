@@ -36,10 +36,6 @@ fn mark(piece: Piece, staying: Staying) -> Str {
   if staying.needs_new_slot(piece) { ", needs a new slot" } else { "" }
 }
 
-fn shared_mark(is_shared: Bool) -> Str {
-  if is_shared { ", shared" } else { "" }
-}
-
 // A later port's list takes each box to be where the plan has it, which `depart` may change.
 fn warning(voyage: Voyage, call: Size) -> Text {
   if call == 0 { "" } else { " (provisional until the ship leaves {voyage[call - 1]})" }
@@ -82,8 +78,9 @@ pub fn show(vessel: Ship, voyage: Voyage, call: Size, only_bays: Bays? = none) -
   for step, lift in lifts {
     number = "{step + 1}".pad_start(width)
     piece = vessel.pieces[lift]
-    marks = "{mark(piece, staying)}{shared_mark(is_shared[lift])}"
-    text.add("{number}. {actions[step].label} {describe(piece, voyage)}{marks}\n")
+    name = describe(piece, voyage)
+    sharing = if is_shared[lift] { ", shared" } else { "" }
+    text.add("{number}. {actions[step].label} {name}{mark(piece, staying)}{sharing}\n")
   }
 
   text
