@@ -45,10 +45,10 @@ marks and order, and are numbered and counted afresh. `--port DEHAM --bays 05-07
       3. discharge  050002 OOLU5000016 short for DEHAM
 
 Split the ship where no cover or long box lies across the line, and each lift falls to just one crane.
-If the bays end inside a cover or a long box, the list also has whatever is above the crane's own
-lifts, even outside its bays, so that it's safe to follow by itself. Those lifts can be in the next
-crane's list too, and a due long box with an end in each crane's bays is in both. An unmatched half takes
-the room of a long box, so it can reach across the line too.
+Bays that end inside a cover or a long box aren't refused. The list then also has whatever is above the
+crane's own lifts, even outside its bays, so that it's safe to follow by itself. Those lifts can be in
+the next crane's list too, and a due long box with an end in each crane's bays is in both. An unmatched
+half takes the room of a long box, so it can reach across the line too.
 
 A line ends with `, shared`, after any other mark, just when that lift is also in the port's list for all
 the bays before FIRST, or in that for all the bays after LAST. So if two cranes with no bay in common
