@@ -30,6 +30,14 @@ fn with_tool(scene: fn()) {
   )
 }
 
+// Writes the listing to NAME.txt, and packs it into NAME.bay.
+fn try_to_pack(name: Str, text: [u8]) -> CommandResult {
+  write_file("{name}.txt", text)
+  run_command("pack {name}.txt --out {name}.bay")
+}
+
+fn pack_sound(name: Str, text: [u8]) { expect try_to_pack(name, text) == CommandResult {} }
+
 fn refusal(message: Str) -> CommandResult {
   CommandResult { exit_code: 2, stderr: "bayplan: {message}\n" }
 }
@@ -57,8 +65,7 @@ test "pack refuses a bad listing, and leaves the old file" with scenarios {
 test "pack refuses a comment that hides a slot behind a lone CR" with scenarios {
   with_tool(() => {
     start = "ship Tern\nvoyage A B\n010082 MSKU0000001 short A\n"
-    write_file("p.txt", start + "# late cargo\r010084 MSKU0000002 short B\r")
-    expect run_command("pack p.txt --out p.bay")
+    expect try_to_pack("p", start + "# late cargo\r010084 MSKU0000002 short B\r")
       == refusal("p.txt: line 4: text follows a lone CR in a comment, and only LF ends a line")
     expect read_file_bytes("p.bay") is none
   })
@@ -66,8 +73,7 @@ test "pack refuses a comment that hides a slot behind a lone CR" with scenarios 
 
 test "pack refuses a cover line that's cut short" with scenarios {
   with_tool(() => {
-    write_file("p.txt", "ship Tern\nvoyage A B\n010102 MSKU0000001 short A\ncover 01-03 02-0")
-    expect run_command("pack p.txt --out p.bay")
+    expect try_to_pack("p", "ship Tern\nvoyage A B\n010102 MSKU0000001 short A\ncover 01-03 02-0")
       == refusal("p.txt: line 4: {listing.Mistake.bad_cover.message}")
     expect read_file_bytes("p.bay") is none
   })
@@ -108,8 +114,7 @@ test "compare says that the readers agree, or that both refuse" with scenarios {
 
 test "compare shows the slots in which two files differ" with scenarios {
   with_tool(() => {
-    write_file("new.txt", small_listing + "010084 MSKU7654321 short NLRTM\n")
-    expect run_command("pack new.txt --out new.bay") == CommandResult {}
+    pack_sound("new", small_listing + "010084 MSKU7654321 short NLRTM\n")
     expect run_command("compare small.bay --against new.bay") == CommandResult {
       exit_code: 4,
       stdout: "slot 010084: the C reader has nothing, and the new reader has MSKU7654321 short NLRTM\n",
@@ -185,7 +190,7 @@ const petrel_lifts = """
 
 test "lifts lists every port of the voyage, or one" with scenarios {
   with_tool(() => {
-    expect run_command("pack petrel.txt --out petrel.bay") == CommandResult {}
+    pack_sound("petrel", petrel)
     expect run_command("lifts petrel.bay") == CommandResult { stdout: petrel_lifts }
     expect run_command("lifts small.bay --port DEHAM") == CommandResult {
       stdout: """
@@ -212,8 +217,7 @@ const overstowed_listing = """
 
 test "a later port's list is provisional, until the ship has left the port before" with scenarios {
   with_tool(() => {
-    write_file("a.txt", overstowed_listing)
-    expect run_command("pack a.txt --out a.bay") == CommandResult {}
+    pack_sound("a", overstowed_listing)
     expect run_command("lifts a.bay") == CommandResult {
       stdout: """
         A: 1 box to discharge, 2 to lift aside, 0 covers to open
@@ -271,8 +275,7 @@ const fulmar_listing = """
 
 test "lifts gives a crane its share of every port's list, or of one" with scenarios {
   with_tool(() => {
-    write_file("a.txt", fulmar_listing)
-    expect run_command("pack a.txt --out a.bay") == CommandResult {}
+    pack_sound("a", fulmar_listing)
     expect run_command("lifts a.bay --bays 01-03") == CommandResult {
       stdout: """
         NLRTM, bays 01-03: 2 boxes to discharge, 2 to lift aside, 1 cover to open
@@ -318,7 +321,7 @@ test "lifts gives a crane its share of every port's list, or of one" with scenar
         """,
     }
 
-    expect run_command("pack petrel.txt --out petrel.bay") == CommandResult {}
+    pack_sound("petrel", petrel)
     expect run_command("lifts petrel.bay --port DEHAM --bays 05-07") == CommandResult {
       stdout: """
         DEHAM, bays 05-07: 1 box to discharge, 1 to lift aside, 1 cover to open (provisional until the ship leaves NLRTM)
@@ -334,7 +337,7 @@ test "lifts gives a crane its share of every port's list, or of one" with scenar
 test "two cranes that are sent to one box are both told so" with scenarios {
   bays = each("01-01", "03-07")
   with_tool(() => {
-    expect run_command("pack petrel.txt --out petrel.bay") == CommandResult {}
+    pack_sound("petrel", petrel)
     expect run_command("lifts petrel.bay --port DEHAM --bays {bays}").stdout
       .contains(". discharge  020004 HLXU2000017 long for DEHAM, shared\n")
   })
@@ -357,8 +360,7 @@ const two_hatch_listing = """
 
 test "a lift is shared just if the rest of the ship's cranes have it too" with scenarios {
   with_tool(() => {
-    write_file("b.txt", two_hatch_listing.replace("\n", "\r\n"))
-    expect run_command("pack b.txt --out a.bay") == CommandResult {}
+    pack_sound("a", two_hatch_listing.replace("\n", "\r\n"))
     expect run_command("lifts a.bay --port NLRTM --bays 01-01") == CommandResult {
       stdout: """
         NLRTM, bays 01-01: 1 box to discharge, 2 to lift aside, 1 cover to open
@@ -397,8 +399,7 @@ test "a lift is shared just if the rest of the ship's cranes have it too" with s
 test "bays with no work, or beyond the ship, get just a heading" with scenarios {
   idle = each("05-07", "11-99")
   with_tool(() => {
-    write_file("a.txt", fulmar_listing)
-    expect run_command("pack a.txt --out a.bay") == CommandResult {}
+    pack_sound("a", fulmar_listing)
     expect run_command("lifts a.bay --port DEHAM --bays {idle}") == CommandResult {
       stdout: "DEHAM, bays {idle}: 0 boxes to discharge, 0 to lift aside, 0 covers to open (provisional until the ship leaves NLRTM)\n",
     }
@@ -427,8 +428,7 @@ test "a crane's list comes with the problems of the whole plan" with scenarios {
   flaw =
     "bayplan: a.txt: slot 010182 HLXU2000017: unmatched half: its aft half isn't in the next slot\n"
   with_tool(() => {
-    write_file("a.txt", flawed_fulmar_listing)
-    expect run_command("pack a.txt --out a.bay") == CommandResult { exit_code: 1, stderr: flaw }
+    expect try_to_pack("a", flawed_fulmar_listing) == CommandResult { exit_code: 1, stderr: flaw }
     expect run_command("lifts a.bay --port NLRTM --bays 09-15") == CommandResult {
       exit_code: 1,
       stdout: """
@@ -459,8 +459,7 @@ const tern_listing = """
 
 test "every long box over an uneven stack is marked, and afresh at each port" with scenarios {
   with_tool(() => {
-    write_file("p.txt", tern_listing)
-    expect run_command("pack p.txt --out p.bay") == CommandResult {}
+    pack_sound("p", tern_listing)
     expect run_command("lifts p.bay") == CommandResult {
       stdout: """
         NLRTM: 1 box to discharge, 3 to lift aside, 1 cover to open
@@ -510,8 +509,7 @@ const skua_listing = """
 
 test "a long box that goes back lower, but level, isn't marked" with scenarios {
   with_tool(() => {
-    write_file("p.txt", skua_listing)
-    expect run_command("pack p.txt --out p.bay") == CommandResult {}
+    pack_sound("p", skua_listing)
     expect run_command("lifts p.bay --port DEHAM") == CommandResult {
       stdout: """
         DEHAM: 2 boxes to discharge, 3 to lift aside, 0 covers to open (provisional until the ship leaves NLRTM)
@@ -529,8 +527,7 @@ test "a long box that goes back lower, but level, isn't marked" with scenarios {
 test "a crane can follow what the command prints for a packed plan" with scenarios {
   modeled = Model(crowded(u64(each(0..12))))
   with_tool(() => {
-    write_file("model.txt", listing.show(modeled.plan()))
-    packed = run_command("pack model.txt --out model.bay")
+    packed = try_to_pack("model", listing.show(modeled.plan()))
     lists = model.ports.map(name => run_command("lifts model.bay --port {name}").stdout)
     modeled.expect_crane_can_follow(lists)
     whole = run_command("lifts model.bay")
@@ -543,8 +540,7 @@ test "a crane in the middle of a crowded ship is given its share of each list" w
   modeled = Model(stowage)
   worker = Crane { first: stowage.region.first_bay + 1, last: stowage.region.first_bay + 2 }
   with_tool(() => {
-    write_file("model.txt", listing.show(modeled.plan()))
-    _ = run_command("pack model.txt --out model.bay")
+    _ = try_to_pack("model", listing.show(modeled.plan()))
     whole = run_command("lifts model.bay")
     lists = whole.stdout.split_text("\n\n").list()
     shares = List.filled_by(3, call => worker.expected_list(modeled, call, lists[call]))
@@ -556,8 +552,7 @@ test "a crane in the middle of a crowded ship is given its share of each list" w
 test "slots, stacks and the report cover the whole of a crowded plan" with scenarios {
   whole = Model(crowded(u64(each(0..12)))).plan()
   with_tool(() => {
-    write_file("model.txt", listing.show(whole))
-    _ = run_command("pack model.txt --out model.bay")
+    _ = try_to_pack("model", listing.show(whole))
     expect listing.parse(run_command("slots model.bay").stdout) == whole
     ran = run_command("stacks model.bay")
     expect ran.stdout == stacks.show(whole)
@@ -597,8 +592,7 @@ expect problems.Fault.all.all(fault => flaws_in("bad.bay").contains(fault.messag
 
 test "every command reports a plan's problems, and still does its job" with scenarios {
   with_tool(() => {
-    write_file("bad.txt", flawed_listing)
-    expect run_command("pack bad.txt --out bad.bay")
+    expect try_to_pack("bad", flawed_listing)
       == CommandResult { exit_code: 1, stderr: flaws_in("bad.txt") }
     for (command, exit_code) in [
       ("slots bad.bay", 1),
@@ -641,8 +635,7 @@ test "a cover that's listed twice is reported, and still opened twice" with scen
     """
 
   with_tool(() => {
-    write_file("p.txt", auk_listing)
-    expect run_command("pack p.txt --out p.bay") == CommandResult { exit_code: 1, stderr: flaws }
+    expect try_to_pack("p", auk_listing) == CommandResult { exit_code: 1, stderr: flaws }
     expect run_command("lifts p.bay --port NLRTM") == CommandResult {
       exit_code: 1,
       stdout: """
@@ -670,8 +663,7 @@ const gull_listing = """
 
 test "covers that overlap are a problem even on an empty ship" with scenarios {
   with_tool(() => {
-    write_file("p.txt", gull_listing)
-    expect run_command("pack p.txt --out p.bay")
+    expect try_to_pack("p", gull_listing)
       == CommandResult { exit_code: 1, stderr: "bayplan: p.txt: cover 4: it overlaps cover 2\n" }
     expect run_command("slots p.bay") == CommandResult {
       exit_code: 1,
@@ -683,8 +675,7 @@ test "covers that overlap are a problem even on an empty ship" with scenarios {
 
 test "compare reports the problems of a plan that only one reader accepts" with scenarios {
   with_tool(() => {
-    write_file("bad.txt", flawed_listing)
-    expect run_command("pack bad.txt --out bad.bay").exit_code == 1
+    expect try_to_pack("bad", flawed_listing).exit_code == 1
     Legacy.read.answer_next(glue.LibraryError { message: "out of memory" })
     expect run_command("compare bad.bay") == CommandResult {
       exit_code: 4,
@@ -703,7 +694,7 @@ test "compare reports the problems of a plan that only one reader accepts" with 
 
 test "depart prints the return list of the first port" with scenarios {
   with_tool(() => {
-    expect run_command("pack petrel.txt --out petrel.bay") == CommandResult {}
+    pack_sound("petrel", petrel)
     expect run_command("depart petrel.bay") == CommandResult {
       stdout: """
         NLRTM: 2 boxes to put back, 1 cover to close
@@ -765,16 +756,14 @@ const full_tern_returns = """
 
 test "depart restows the stacks, and moves marked boxes to other ones" with scenarios {
   with_tool(() => {
-    write_file("p.txt", full_tern_listing)
-    expect run_command("pack p.txt --out p.bay") == CommandResult {}
+    pack_sound("p", full_tern_listing)
     expect run_command("depart p.bay") == CommandResult { stdout: full_tern_returns }
   })
 }
 
 test "a planner can go on port by port, up to the last" with scenarios {
   with_tool(() => {
-    write_file("p.txt", full_tern_listing)
-    expect run_command("pack p.txt --out p.bay") == CommandResult {}
+    pack_sound("p", full_tern_listing)
     expect run_command("depart p.bay --out next.bay") == CommandResult { stdout: full_tern_returns }
     expect run_command("slots next.bay") == CommandResult {
       stdout: """
@@ -903,8 +892,7 @@ const full_skua_listing = """
 
 test "a box with no slot is reported, and the job is finished without it" with scenarios {
   with_tool(() => {
-    write_file("p.txt", full_skua_listing)
-    expect run_command("pack p.txt --out p.bay") == CommandResult {}
+    pack_sound("p", full_skua_listing)
     expect run_command("depart p.bay --out next.bay") == CommandResult {
       exit_code: 5,
       stdout: """
@@ -937,8 +925,7 @@ test "a box with no slot is reported, and the job is finished without it" with s
 test "a crane can follow what depart prints, and ends with the plan that it saves" with scenarios {
   modeled = Model(patchy(u64(each(0..12))))
   with_tool(() => {
-    write_file("p.txt", listing.show(modeled.plan()))
-    expect run_command("pack p.txt --out p.bay") == CommandResult {}
+    pack_sound("p", listing.show(modeled.plan()))
     after_lifts = Quay(modeled, run_command("lifts p.bay --port A").stdout)
     (list, ashore) = after_lifts.expected_returns()
     expect run_command("depart p.bay --out next.bay") == CommandResult {
@@ -969,8 +956,7 @@ test "depart refuses a plan with problems, once they're reported" with scenarios
     "bayplan: p.bay: slot 050082 HLXU0000003: unmatched half: its aft half isn't in the next slot\n"
   (text, flaws) = each((lone_half_listing, lone_half), (flawed_listing, flaws_in("p.bay")))
   with_tool(() => {
-    write_file("p.txt", text)
-    expect run_command("pack p.txt --out p.bay")
+    expect try_to_pack("p", text)
       == CommandResult { exit_code: 1, stderr: flaws.replace("p.bay", "p.txt") }
     for command in ["depart p.bay", "depart p.bay --out next.bay"] {
       expect run_command(command) == CommandResult { exit_code: 2, stderr: flaws + unmended }
@@ -988,7 +974,7 @@ test "whatever fails, pack leaves the old plan or the new one" with scenarios {
 
 test "whatever fails, depart leaves the old file or the new plan" with scenarios {
   with_tool(() => {
-    expect run_command("pack petrel.txt --out petrel.bay") == CommandResult {}
+    pack_sound("petrel", petrel)
     check_all_or_nothing("depart petrel.bay --out small.bay", reads: ["slots small.bay"])
   })
 }
