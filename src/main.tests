@@ -1,46 +1,13 @@
 // These tests run the real main on a simulated machine, with the real C module.
 import file_details
-import glue
 import server/scenarios { CommandResult, check_all_or_nothing, check_concurrent }
 import server/scenarios { read_file_bytes, run_command, write_file }
+import ./commands/tool { flawed_listing, flaws_in, pack_sound, petrel, refusal, small_listing }
+import ./commands/tool { try_to_pack, with_tool }
 import ./crane { Crane }
 import ./model { Model, crowded, patchy }
 import ./quay { Quay }
-import ./samples { small_file, small_plan }
-
-const petrel: [u8] = embed "../samples/petrel.txt"
-
-const small_listing = """
-  ship Petrel
-  voyage NLRTM DEHAM
-  cover 01-03 02-01
-  010002 MSKU1234565 fore DEHAM
-  010082 AZAZ0000009 short NLRTM
-  030002 MSKU1234565 aft DEHAM
-
-  """
-
-fn with_tool(scene: fn()) {
-  small = small_file()
-  scenarios.run(
-    main,
-    autostart: false,
-    files: [("petrel.txt", petrel), ("small.txt", small_listing), ("small.bay", small)],
-    scene,
-  )
-}
-
-// Writes the listing to NAME.txt, and packs it into NAME.bay.
-fn try_to_pack(name: Str, text: [u8]) -> CommandResult {
-  write_file("{name}.txt", text)
-  run_command("pack {name}.txt --out {name}.bay")
-}
-
-fn pack_sound(name: Str, text: [u8]) { expect try_to_pack(name, text) == CommandResult {} }
-
-fn refusal(message: Str) -> CommandResult {
-  CommandResult { exit_code: 2, stderr: "bayplan: {message}\n" }
-}
+import ./samples { small_file }
 
 test "pack writes a plan file, and slots lists it" with scenarios {
   with_tool(() => {
@@ -99,47 +66,6 @@ test "an option that's given twice is refused, and nothing is printed or saved" 
   with_tool(() => {
     expect run_command(command) == refusal("{option} was given twice (see --help)")
     expect read_file_bytes("one.bay") is none and read_file_bytes("two.bay") is none
-  })
-}
-
-test "compare says that the readers agree, or that both refuse" with scenarios {
-  with_tool(() => {
-    expect run_command("compare small.bay")
-      == CommandResult { stdout: "The readers agree on 3 filled slots.\n" }
-    expect run_command("compare small.bay --against small.bay") == run_command("compare small.bay")
-    expect run_command("compare small.txt")
-      == refusal("small.txt: both readers refuse it: it isn't a plan file")
-  })
-}
-
-test "compare shows the slots in which two files differ" with scenarios {
-  with_tool(() => {
-    pack_sound("new", small_listing + "010084 MSKU7654321 short NLRTM\n")
-    expect run_command("compare small.bay --against new.bay") == CommandResult {
-      exit_code: 4,
-      stdout: "slot 010084: the C reader has nothing, and the new reader has MSKU7654321 short NLRTM\n",
-    }
-
-    expect run_command("compare small.bay --against new.txt")
-      == refusal("new.txt: it isn't a plan file")
-    expect run_command("compare new.txt --against small.bay") == refusal("new.txt: not a plan file")
-  })
-}
-
-// The real readers never disagree, so these tests set the C reader's answer.
-test "compare notices a C reader that finds something else" with scenarios {
-  with_tool(() => {
-    Legacy.read.answer_next(Plan { ..small_plan(), ship: "Tern" })
-    expect run_command("compare small.bay") == CommandResult {
-      exit_code: 4,
-      stdout: "ship: the C reader has Tern, and the new reader has Petrel\n",
-    }
-
-    Legacy.read.answer_next(small_plan())
-    expect run_command("compare small.txt") == CommandResult {
-      exit_code: 4,
-      stdout: "Only the new reader refuses the file: it isn't a plan file\n",
-    }
   })
 }
 
@@ -561,33 +487,6 @@ test "slots, stacks and the report cover the whole of a crowded plan" with scena
   })
 }
 
-// This has a fault of each kind.
-const flawed_listing = small_listing + """
-  010086 MSKU7654321 short NLRTM
-  050002 MSKU1111111 fore DEHAM
-  090002 MSKU2222222 aft DEHAM
-  110002 MSKU3333333 fore DEHAM
-  110004 MSKU4444444 short NLRTM
-  110082 MSKU5555555 short NLRTM
-  130002 MSKU3333333 aft NLRTM
-  150002 MSKU5555555 short NLRTM
-  cover 03-05 01-03
-  """
-
-fn flaws_in(file: Str) -> Text {
-  """
-    bayplan: {file}: cover 2: it overlaps cover 1
-    bayplan: {file}: slot 010086 MSKU7654321: unsupported: the slot below is empty
-    bayplan: {file}: slot 050002 MSKU1111111: unmatched half: its aft half isn't in the next slot
-    bayplan: {file}: slot 090002 MSKU2222222: unmatched half: its fore half isn't in the slot before
-    bayplan: {file}: slot 110002 MSKU3333333: its halves name different ports, and the earlier port is used
-    bayplan: {file}: slot 110004 MSKU4444444: unsupported: one end stands on the middle of a long box
-    bayplan: {file}: slot 110082 MSKU5555555: unsupported: there's cargo in the hold below, and no hatch cover
-    bayplan: {file}: slot 150002 MSKU5555555: another box has the same number
-
-    """
-}
-
 expect problems.Fault.all.all(fault => flaws_in("bad.bay").contains(fault.message))
 
 test "every command reports a plan's problems, and still does its job" with scenarios {
@@ -669,25 +568,6 @@ test "covers that overlap are a problem even on an empty ship" with scenarios {
       exit_code: 1,
       stdout: gull_listing,
       stderr: "bayplan: p.bay: cover 4: it overlaps cover 2\n",
-    }
-  })
-}
-
-test "compare reports the problems of a plan that only one reader accepts" with scenarios {
-  with_tool(() => {
-    expect try_to_pack("bad", flawed_listing).exit_code == 1
-    Legacy.read.answer_next(glue.LibraryError { message: "out of memory" })
-    expect run_command("compare bad.bay") == CommandResult {
-      exit_code: 4,
-      stdout: "Only the C reader refuses the file: out of memory\n",
-      stderr: flaws_in("bad.bay"),
-    }
-
-    Legacy.read.answer_next(listing.parse(flawed_listing))
-    expect run_command("compare bad.txt") == CommandResult {
-      exit_code: 4,
-      stdout: "Only the new reader refuses the file: it isn't a plan file\n",
-      stderr: flaws_in("bad.txt"),
     }
   })
 }
