@@ -4,8 +4,8 @@ import ../legacy { Legacy }
 import ../listing
 import ../plan { Plan }
 import ../samples { small_plan }
-import ./tool { flawed_listing, flaws_in, pack_sound, refusal, small_listing }
-import ./tool { try_to_pack, with_tool }
+import ./tool { flawed_listing, flaws_in, last_port_listing, pack_sound, refusal, small_listing }
+import ./tool { straddling_listing, try_to_pack, with_tool }
 
 test "compare says that the readers agree, or that both refuse" with scenarios {
   with_tool(() => {
@@ -28,6 +28,30 @@ test "compare shows the slots in which two files differ" with scenarios {
     expect run_command("compare small.bay --against new.txt")
       == refusal("new.txt: it isn't a plan file")
     expect run_command("compare new.txt --against small.bay") == refusal("new.txt: not a plan file")
+  })
+}
+
+test "compare lists the voyage, then the covers, and then the slots in order" with scenarios {
+  with_tool(() => {
+    pack_sound("a", straddling_listing)
+    pack_sound("b", last_port_listing)
+    expect run_command("compare a.bay")
+      == CommandResult { stdout: "The readers agree on 8 filled slots.\n" }
+    expect run_command("compare a.bay --against b.bay") == CommandResult {
+      exit_code: 4,
+      stdout: """
+        voyage: the C reader has NLRTM DEHAM DKAAR, and the new reader has DKAAR
+        cover 2: the C reader has bays 05-07 rows 02-01, and the new reader has nothing
+        slot 030002: the C reader has MSKU0000001 short NLRTM, and the new reader has HLXU0000005 fore DKAAR
+        slot 030004: the C reader has MSKU0000002 short NLRTM, and the new reader has nothing
+        slot 030006: the C reader has HLXU0000005 fore DKAAR, and the new reader has nothing
+        slot 050002: the C reader has MSKU0000003 short NLRTM, and the new reader has HLXU0000005 aft DKAAR
+        slot 050004: the C reader has MSKU0000004 short DEHAM, and the new reader has nothing
+        slot 050006: the C reader has HLXU0000005 aft DKAAR, and the new reader has nothing
+        slot 070182: the C reader has MSKU0000006 short DEHAM, and the new reader has nothing
+
+        """,
+    }
   })
 }
 

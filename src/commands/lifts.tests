@@ -3,7 +3,7 @@ import server/scenarios { CommandResult, run_command }
 import ../crane { Crane }
 import ../listing
 import ../model { Model, crowded }
-import ./tool { pack_sound, petrel, refusal, try_to_pack, with_tool }
+import ./tool { pack_sound, petrel, refusal, straddling_listing, try_to_pack, with_tool }
 
 const petrel_lifts = """
   NLRTM: 2 boxes to discharge, 2 to lift aside, 1 cover to open
@@ -392,6 +392,24 @@ test "a lift is shared just if the rest of the ship's cranes have it too" with s
           1. discharge  010282 CMAU3000014 short for DKAAR, shared
           2. open       cover 1, bays 01-03 rows 02-01
           3. discharge  030002 MSKU1000021 short for DKAAR
+
+        """,
+    }
+  })
+}
+
+test "a line with both marks has the new slot first" with scenarios {
+  with_tool(() => {
+    pack_sound("a", straddling_listing)
+    expect run_command("lifts a.bay --port NLRTM --bays 01-03") == CommandResult {
+      stdout: """
+        NLRTM, bays 01-03: 2 boxes to discharge, 2 to lift aside, 2 covers to open
+          1. lift aside 070182 MSKU0000006 short for DEHAM, shared
+          2. open       cover 1, bays 01-03 rows 02-01, shared
+          3. open       cover 2, bays 05-07 rows 02-01, shared
+          4. lift aside 040006 HLXU0000005 long for DKAAR, needs a new slot, shared
+          5. discharge  030004 MSKU0000002 short for NLRTM
+          6. discharge  030002 MSKU0000001 short for NLRTM
 
         """,
     }

@@ -3,7 +3,8 @@ import file_details
 import server/scenarios { CommandResult, check_all_or_nothing, check_concurrent }
 import server/scenarios { read_file_bytes, run_command, write_file }
 import ../samples { small_file }
-import ./tool { pack_sound, petrel, refusal, small_listing, with_tool }
+import ./tool { flawed_listing, flaws_in, last_port_listing, pack_sound, petrel, refusal }
+import ./tool { small_listing, straddling_listing, with_tool }
 
 test "pack never overwrites its listing, and says so if it can't save" with scenarios {
   with_tool(() => {
@@ -62,6 +63,41 @@ test "--out replaces a file just if it's empty or begins as a plan does" (rest: 
     } else {
       expect ran == refusal("old: it isn't a plan file, so --out won't replace it")
       expect read_file_bytes("old") == before
+    }
+  })
+}
+
+test "pack refuses its own listing only once it has reported the problems" with scenarios {
+  with_tool(() => {
+    write_file("bad.txt", flawed_listing)
+    expect run_command("pack bad.txt --out bad.txt") == CommandResult {
+      exit_code: 2,
+      stderr: flaws_in("bad.txt") + "bayplan: --out is the listing itself\n",
+    }
+  })
+}
+
+test "depart refuses the last port before it looks at --out" with scenarios {
+  out = each("b.bay", "b.txt")
+  with_tool(() => {
+    pack_sound("b", last_port_listing)
+    expect run_command("depart b.bay --out {out}")
+      == refusal("b.bay: DKAAR is the last port, so there's no plan for --out")
+  })
+}
+
+test "depart refuses its own plan before it reports a box with no slot, and any other file after"
+    with scenarios {
+  with_tool(() => {
+    pack_sound("a", straddling_listing)
+    expect run_command("depart a.bay --out ./a.bay") == refusal("--out is the plan itself")
+    expect run_command("depart a.bay --out a.txt") == CommandResult {
+      exit_code: 2,
+      stderr: """
+        bayplan: a.bay: no slot for 040006 HLXU0000005 long for DKAAR
+        bayplan: a.txt: it isn't a plan file, so --out won't replace it
+
+        """,
     }
   })
 }

@@ -4,7 +4,7 @@ import ../listing
 import ../model { Model, crowded }
 import ../problems
 import ../stacks
-import ./tool { try_to_pack, with_tool }
+import ./tool { pack_sound, straddling_listing, try_to_pack, with_tool }
 
 test "stacks shows whole containers and their covers" with scenarios {
   with_tool(() => {
@@ -18,6 +18,33 @@ test "stacks shows whole containers and their covers" with scenarios {
 
         Hold stack, bays 01-03 row 00, under cover 1
           020002 MSKU1234565 long for DEHAM
+
+        """,
+    }
+  })
+}
+
+test "stacks names every cover that a stack meets, or says that there's none" with scenarios {
+  with_tool(() => {
+    pack_sound("a", straddling_listing)
+    expect run_command("stacks a.bay") == CommandResult {
+      stdout: """
+        Puffin: 7 boxes in 8 slots and 3 stacks
+        Cover 1, bays 01-03 rows 02-01: 0 boxes on it, 3 under it
+        Cover 2, bays 05-07 rows 02-01: 1 box on it, 3 under it
+
+        Hold stack, bays 03-05 row 00, under covers 1, 2
+          040006 HLXU0000005 long for DKAAR
+          030004 MSKU0000002 short for NLRTM
+          050004 MSKU0000004 short for DEHAM
+          030002 MSKU0000001 short for NLRTM
+          050002 MSKU0000003 short for NLRTM
+
+        Deck stack, bay 07 row 01, on cover 2
+          070182 MSKU0000006 short for DEHAM
+
+        Deck stack, bay 09 row 00, on no cover
+          090082 MSKU0000007 short for DKAAR
 
         """,
     }

@@ -18,6 +18,35 @@ pub const small_listing = """
 
   """
 
+// A long box in the hold lies under two covers, across the border of a crane on either one. It
+// needs a new slot at NLRTM, and there's none.
+pub const straddling_listing = """
+  ship Puffin
+  voyage NLRTM DEHAM DKAAR
+  cover 01-03 02-01
+  cover 05-07 02-01
+  030002 MSKU0000001 short NLRTM
+  030004 MSKU0000002 short NLRTM
+  050002 MSKU0000003 short NLRTM
+  050004 MSKU0000004 short DEHAM
+  030006 HLXU0000005 fore DKAAR
+  050006 HLXU0000005 aft DKAAR
+  070182 MSKU0000006 short DEHAM
+  090082 MSKU0000007 short DKAAR
+
+  """
+
+// The same ship at its last port, with one cover fewer and most of its cargo gone.
+pub const last_port_listing = """
+  ship Puffin
+  voyage DKAAR
+  cover 01-03 02-01
+  090082 MSKU0000007 short DKAAR
+  030002 HLXU0000005 fore DKAAR
+  050002 HLXU0000005 aft DKAAR
+
+  """
+
 // This has a fault of each kind.
 pub const flawed_listing = small_listing + """
   010086 MSKU7654321 short NLRTM
