@@ -1,13 +1,15 @@
-// The bayplan command. This is the only module that reads files or prints.
+// The bayplan command. Only this module and those in commands/ read files or print.
 import cli
 import io
 import ./bays { Bays }
+import ./commands/input { read_listing, read_plan, read_plan_bytes }
+import ./commands/outcome { Failure, Outcome, bad_input }
+import ./commands/output { are_problems_printed, print, report_problems, was_a_problem_found }
 import ./comparison
 import ./departure { Departure }
 import ./legacy { Legacy }
 import ./listing
 import ./plan { Plan }
-import ./problems { Problem }
 import ./reader
 import ./ship { Ship }
 import ./stacks
@@ -47,38 +49,6 @@ Compare is cli.Cli { against as "--against OTHER" }
 Lifts is cli.Cli { port_name as "--port NAME", bays as "--bays FIRST-LAST" }
 Depart is cli.Cli { out as "--out NEXT" }
 
-table Outcome | exit_code: u8 {
-  sound       | 0
-  flawed      | 1
-  bad_input   | 2
-  lost_output | 3
-  different   | 4
-  left_ashore | 5
-}
-
-data Failure { outcome: Outcome, message: Text }
-
-fn bad_input(take message: Text) -> Failure { Failure { outcome: :bad_input, message } }
-
-fn read_plan_bytes(file: cli.File) -> List<u8> {
-  io.read(file.path(), reader.max_file_size) catch e {
-    if e.reason is :too_large { fail bad_input("{file}: it's too large to be a plan file") }
-    fail bad_input(e.unquoted())
-  }
-}
-
-fn read_plan(file: cli.File) -> Plan {
-  claim if succeeds {
-    any io.read(path, _) returned bytes {
-      path == file.path()
-        and any reader.read(given) returned loaded { given == bytes and identical(loaded, result) }
-    }
-  }
-
-  bytes = read_plan_bytes(file)
-  reader.read(bytes) catch damage { fail bad_input("{file}: {damage}") }
-}
-
 type Reading = accepted(Plan) | refused(Text)
 
 fn read_with_c(bytes: [u8]) -> Reading {
@@ -87,40 +57,6 @@ fn read_with_c(bytes: [u8]) -> Reading {
 
 fn read_with_stet(bytes: [u8]) -> Reading {
   :accepted(reader.read(bytes) catch damage { return :refused("{damage}") })
-}
-
-// Whether the plan has been searched for problems, and each that was found has been printed.
-spec fn is_reported(loaded: Plan) -> Bool {
-  any problems.find(searched) returned found {
-    identical(searched, loaded) and every problem in found { is_printed(problem) }
-  }
-}
-
-spec fn is_printed(problem: Problem) -> Bool {
-  any io.print_error(line) returned _ { line.ends_with("{problem}") }
-}
-
-// Every command calls this before it prints, since a pipe that's closed early ends the program.
-fn report_problems(file: cli.File, loaded: Plan) -> Outcome {
-  claim is_reported(loaded)
-
-  found = problems.find(loaded)
-  print_problems(file, found)
-  if found.is_empty() { :sound } else { :flawed }
-}
-
-fn print_problems(file: cli.File, found: [Problem]) {
-  claim every problem in found { is_printed(problem) }
-
-  for problem in found { io.print_error("bayplan: {file}: {problem}") }
-}
-
-fn print(text: Str) {
-  claim if succeeds { io.printed() == text.bytes }
-
-  io.write_stdout(text) catch e {
-    fail Failure { outcome: :lost_output, message: "the output is incomplete: {e.unquoted()}" }
-  }
 }
 
 fn not_saved(error: io.Error) -> Failure {
@@ -149,12 +85,7 @@ fn save_plan(out: cli.File, loaded: Plan) {
 }
 
 fn pack(source: cli.File, out: cli.File) -> Outcome {
-  bytes = io.read(source.path()) catch e { fail bad_input(e.unquoted()) }
-  text = bytes.utf8() else fail bad_input("{source}: it isn't UTF-8 text")
-  loaded = listing.parse(text) catch e {
-    fail bad_input("{source}: line {e.number}: {e.mistake.message}")
-  }
-
+  loaded = read_listing(source)
   outcome = report_problems(source, loaded)
   if would_overwrite(source, out) { fail bad_input("--out is the listing itself") }
   save_plan(out, loaded)
@@ -326,15 +257,11 @@ fn print_lone_refusal(file: cli.File, loaded: Plan, reader_name: Str, why: Str) 
 
 // When both readers accept one file, it's the new reader's plan that is reported.
 spec fn are_all_plans_reported() -> Bool {
-  (after reader.read(_) returned loaded { is_reported(loaded) })
-    and (after listing.parse(_) returned loaded { is_reported(loaded) })
+  (after reader.read(_) returned loaded { are_problems_printed(loaded) })
+    and (after listing.parse(_) returned loaded { are_problems_printed(loaded) })
     and after Legacy.read(_) returned loaded {
-      is_reported(loaded) or read_with_stet returned :accepted(_)
+      are_problems_printed(loaded) or read_with_stet returned :accepted(_)
     }
-}
-
-spec fn was_a_problem_found() -> Bool {
-  any problems.find(_) returned found { not found.is_empty() }
 }
 
 // Whether the path was seen to lead to no ordinary file, to an empty one or to a plan.

@@ -1,6 +1,7 @@
 // What all of the commands have in common. Each one's own tests are in commands/.
 import server/scenarios { CommandResult, read_file_bytes, run_command }
 import ./commands/tool { flawed_listing, flaws_in, refusal, try_to_pack, with_tool }
+import ./problems
 
 test "a file that's missing or isn't a plan is refused" with scenarios {
   with_tool(() => {
