@@ -3,8 +3,9 @@ import cli
 import io
 import ./bays { Bays }
 import ./commands/input { read_listing, read_plan, read_plan_bytes }
-import ./commands/outcome { Failure, Outcome, bad_input }
+import ./commands/outcome { Outcome, bad_input }
 import ./commands/output { are_problems_printed, print, report_problems, was_a_problem_found }
+import ./commands/saving { Target }
 import ./comparison
 import ./departure { Departure }
 import ./legacy { Legacy }
@@ -59,36 +60,10 @@ fn read_with_stet(bytes: [u8]) -> Reading {
   :accepted(reader.read(bytes) catch damage { return :refused("{damage}") })
 }
 
-fn not_saved(error: io.Error) -> Failure {
-  Failure { outcome: :lost_output, message: error.unquoted() }
-}
-
-fn would_overwrite(source: cli.File, out: cli.File) -> Bool {
-  io.is_same_file(source.path(), out.path()) catch e { fail not_saved(e) }
-}
-
-// A damaged plan is replaced too, so its first bytes decide. A pipe or a device is never read.
-fn can_replace(path: Path) -> Bool {
-  found = io.stat(path) else return true
-  if found.kind != :file or found.size == 0 { return true }
-  io.open(path).read_exact(0, reader.signature.size) == reader.signature.bytes
-}
-
-fn save_plan(out: cli.File, loaded: Plan) {
-  packed = Legacy.pack(loaded) catch _ { panic("every Plan fits the C module's layout") }
-  is_replaceable = can_replace(out.path()) catch e { fail not_saved(e) }
-  if not is_replaceable {
-    fail bad_input("{out}: it isn't a plan file, so --out won't replace it")
-  }
-
-  io.save(out.path(), packed) catch e { fail not_saved(e) }
-}
-
 fn pack(source: cli.File, out: cli.File) -> Outcome {
   loaded = read_listing(source)
   outcome = report_problems(source, loaded)
-  if would_overwrite(source, out) { fail bad_input("--out is the listing itself") }
-  save_plan(out, loaded)
+  Target(out, source, "listing").save(loaded)
   outcome
 }
 
@@ -171,9 +146,9 @@ fn depart(file: cli.File, out: cli.File?) -> Outcome {
 
   claim never uses Stdout except [print]
   claim before print(text) { last work_list.show_returns returned text }
-  claim before save_plan(target, next) {
-    identical(out, target)
-      and would_overwrite(file, target) returned false
+  claim before Target.save(target, next) {
+    identical(out, target.file)
+      and io.is_same_file(file.path(), target.file.path()) returned false
       and last Departure.new(_) returned done
       and identical(done.next, next)
   }
@@ -187,27 +162,24 @@ fn depart(file: cli.File, out: cli.File?) -> Outcome {
     last Departure.new(_) returned done and (result == :left_ashore) == not done.ashore.is_empty()
   }
 
-  claim if succeeds { print returned _ and (out is none or save_plan returned _) }
+  claim if succeeds { print returned _ and (out is none or Target.save returned _) }
 
   loaded = read_plan(file)
   if report_problems(file, loaded) == :flawed {
     fail bad_input("{file}: its problems have to be mended before the ship can depart")
   }
 
-  if out is some(target) {
-    if loaded.voyage.size == 1 {
-      fail bad_input("{file}: {loaded.voyage[0]} is the last port, so there's no plan for --out")
-    }
-
-    if would_overwrite(file, target) { fail bad_input("--out is the plan itself") }
+  if out is not none and loaded.voyage.size == 1 {
+    fail bad_input("{file}: {loaded.voyage[0]} is the last port, so there's no plan for --out")
   }
 
+  target: Target? = if out is some(named) { Target(named, file, "plan") } else { none }
   leaving = Departure(loaded)
   report_ashore(file, leaving.ashore.map(box => box.describe(loaded.voyage)))
 
   // The plan is saved first, so that nobody works from a list whose plan couldn't be.
-  if out is some(target) {
-    save_plan(target, leaving.next else panic("there's a later port"))
+  if target is some(next_file) {
+    next_file.save(leaving.next else panic("there's a later port"))
   }
 
   print(work_list.show_returns(leaving.steps, loaded.voyage))
@@ -264,22 +236,14 @@ spec fn are_all_plans_reported() -> Bool {
     }
 }
 
-// Whether the path was seen to lead to no ordinary file, to an empty one or to a plan.
-spec fn has_nothing_to_lose(path: Path) -> Bool {
-  (any io.stat(asked) returned found {
-    asked == path and not (found is some(file) and file.kind == :file and file.size != 0)
-  })
-    or every contents: List<u8> {
-      if io.holds(path.display(), contents) { contents.starts_with("BAYP") }
-    }
-}
-
 fn run(command: Command) -> Outcome {
   // No command prints or saves anything until it has reported a plan's problems.
   claim before io.write_stdout(_) { report_problems returned _ and are_all_plans_reported() }
   claim before io.save(_, _) { report_problems returned _ and are_all_plans_reported() }
   claim never uses Stdout except [io.write_stdout]
-  claim never uses files except [files.read, io.save]
+
+  // Every save is made by the rules in commands/saving.stet.
+  claim never uses files except [files.read, Target.save]
 
   // Nor does it end without reporting them, even if it fails.
   claim are_all_plans_reported()
@@ -288,9 +252,6 @@ fn run(command: Command) -> Outcome {
   // A plan with problems never passes as sound, and a sound one is never called flawed.
   claim if succeeds and result == :sound { not was_a_problem_found() }
   claim if succeeds and result == :flawed { was_a_problem_found() }
-
-  // A save never replaces a file that holds something other than a plan.
-  claim before io.save(path, _) { has_nothing_to_lose(path) }
 
   // Only a listing can be of any size. No more of another file is read than a plan can fill.
   claim before io.read(_, limit) { command is :pack(_, _) or limit == reader.max_file_size }
