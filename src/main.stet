@@ -2,15 +2,16 @@
 import cli
 import io
 import ./bays { Bays }
-import ./commands/input { read_listing, read_plan, read_plan_bytes }
+import ./commands/compare { compare, read_with_stet }
+import ./commands/input { read_plan }
 import ./commands/outcome { Outcome, bad_input }
 import ./commands/output { are_problems_printed, print, report_problems, was_a_problem_found }
+import ./commands/pack { pack }
 import ./commands/saving { Target }
-import ./comparison
+import ./commands/show { print_plan }
 import ./departure { Departure }
 import ./legacy { Legacy }
 import ./listing
-import ./plan { Plan }
 import ./reader
 import ./ship { Ship }
 import ./stacks
@@ -49,30 +50,6 @@ Pack is cli.Cli { out as "--out PLAN" }
 Compare is cli.Cli { against as "--against OTHER" }
 Lifts is cli.Cli { port_name as "--port NAME", bays as "--bays FIRST-LAST" }
 Depart is cli.Cli { out as "--out NEXT" }
-
-type Reading = accepted(Plan) | refused(Text)
-
-fn read_with_c(bytes: [u8]) -> Reading {
-  :accepted(Legacy.read(bytes) catch e { return :refused(e.message) })
-}
-
-fn read_with_stet(bytes: [u8]) -> Reading {
-  :accepted(reader.read(bytes) catch damage { return :refused("{damage}") })
-}
-
-fn pack(source: cli.File, out: cli.File) -> Outcome {
-  loaded = read_listing(source)
-  outcome = report_problems(source, loaded)
-  Target(out, source, "listing").save(loaded)
-  outcome
-}
-
-fn print_plan(file: cli.File, show: fn(Plan) -> Text) -> Outcome {
-  loaded = read_plan(file)
-  outcome = report_problems(file, loaded)
-  print(show(loaded))
-  outcome
-}
 
 spec fn is_list_printed(call: Int) -> Bool {
   any work_list.show(call: shown) returned text { shown == call and print(text) returned _ }
@@ -186,47 +163,6 @@ fn depart(file: cli.File, out: cli.File?) -> Outcome {
   if leaving.ashore.is_empty() { :sound } else { :left_ashore }
 }
 
-fn compare_readers(file: cli.File) -> Outcome {
-  bytes = read_plan_bytes(file)
-  match (read_with_c(bytes), read_with_stet(bytes)) {
-    (:accepted(first), :accepted(second)) => {
-      outcome = report_problems(file, second)
-      if print_differences(first, second) { :different } else { outcome }
-    }
-    (:refused(why), :accepted(loaded)) => print_lone_refusal(file, loaded, "C", why)
-    (:accepted(loaded), :refused(why)) => print_lone_refusal(file, loaded, "new", why)
-    (:refused(_), :refused(why)) => fail bad_input("{file}: both readers refuse it: {why}")
-  }
-}
-
-fn compare_files(file: cli.File, other: cli.File) -> Outcome {
-  bytes = read_plan_bytes(file)
-  first = Legacy.read(bytes) catch e { fail bad_input("{file}: {e.message}") }
-  first_outcome = report_problems(file, first)
-  second = read_plan(other)
-  second_outcome = report_problems(other, second)
-  if print_differences(first, second) { return :different }
-  if first_outcome == :sound { second_outcome } else { first_outcome }
-}
-
-// Returns true if there were any.
-fn print_differences(first: Plan, second: Plan) -> Bool {
-  lines = comparison.differences(first, second)
-  if lines.is_empty() {
-    print("The readers agree on {first.slots.size.with_noun("filled slot", "filled slots")}.\n")
-    return false
-  }
-
-  print(lines.join("\n") + "\n")
-  true
-}
-
-fn print_lone_refusal(file: cli.File, loaded: Plan, reader_name: Str, why: Str) -> Outcome {
-  _ = report_problems(file, loaded)
-  print("Only the {reader_name} reader refuses the file: {why}\n")
-  :different
-}
-
 // When both readers accept one file, it's the new reader's plan that is reported.
 spec fn are_all_plans_reported() -> Bool {
   (after reader.read(_) returned loaded { are_problems_printed(loaded) })
@@ -262,11 +198,7 @@ fn run(command: Command) -> Outcome {
     :stacks(file) => print_plan(file, stacks.show)
     :lifts(file, options) => print_lifts(file, options.port_name, options.bays)
     :depart(file, options) => depart(file, options.out)
-    :compare(file, options) => if options.against is some(other) {
-      compare_files(file, other)
-    } else {
-      compare_readers(file)
-    }
+    :compare(file, options) => compare(file, options.against)
   }
 }
 

@@ -1,8 +1,6 @@
 import glue
 import server/scenarios { CommandResult, run_command }
-import ../legacy { Legacy }
 import ../listing
-import ../plan { Plan }
 import ../samples { small_plan }
 import ./tool { flawed_listing, flaws_in, last_port_listing, pack_sound, refusal, small_listing }
 import ./tool { straddling_listing, try_to_pack, with_tool }

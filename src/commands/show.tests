@@ -1,4 +1,3 @@
-// `slots` and `stacks`.
 import server/scenarios { CommandResult, run_command }
 import ../listing
 import ../model { Model, crowded }
