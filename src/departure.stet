@@ -2,6 +2,7 @@
 // the ship then sails with.
 part departure_rules
 
+import ./clearance { Clearance, intrudes }
 import ./containers { Container, fills, is_recorded }
 import ./lifting
 import ./placing { Job, Move }
@@ -105,12 +106,36 @@ fn carry_out(loaded: Plan, untouched: [Piece], steps: [Step]) -> Plan? {
   claim if result is not none { leaves_no_gap(steps, untouched) }
 
   lowered = steps.map(step => step.piece())
-  if not lifting.can_lower(lowered, untouched) { panic("nothing is in the return list's way") }
+  if not can_lower(lowered, untouched) { panic("nothing is in the return list's way") }
   boxes = boxes_of(untouched) + boxes_of(lowered)
   next = try next_plan(loaded, boxes)
   if not problems.find(next).is_empty() { panic("the plan on departure has no problems") }
   proof fills_the_gap(next, untouched, steps, boxes)
   next
+}
+
+// Whether a crane can lower these pieces, in this order, onto a ship that has `aboard` on it.
+fn can_lower(pieces: [Piece], aboard: [Piece]) -> Bool {
+  claim result == every step, piece in pieces {
+    (every other in aboard { not blocks(other, piece) })
+      and every earlier in 0..step { not blocks(pieces[earlier], piece) }
+  }
+
+  var clearance = Clearance()
+  for step, piece in reverse pieces {
+    invariant every other: Piece {
+      intrudes(clearance, other) == any later in step..pieces.size { blocks(other, pieces[later]) }
+    }
+
+    invariant every later in step..pieces.size {
+      every earlier in step..later { not blocks(pieces[earlier], pieces[later]) }
+    }
+
+    if clearance.is_blocked_by(piece) { return false }
+    clearance.keep_clear_above(piece)
+  }
+
+  not aboard.any(piece => clearance.is_blocked_by(piece))
 }
 
 fn next_plan(loaded: Plan, boxes: [Container]) -> Plan? {

@@ -34,6 +34,15 @@ test "a box that was discharged still ties two sections together" {
   expect order(lines + ["030082 4 long A"]) == ["cover 1", "cover 2", "010082"]
 }
 
+test "nothing can be lowered under a box or a closed cover" {
+  [deck, cover, hold] = Ship(sketch([
+    "cover 01-03 00-00", "010002 1 long B", "030082 2 short B",
+  ])).pieces else panic("there are three pieces")
+  expect can_lower([hold, cover, deck], []) and can_lower([deck], [cover, hold])
+  expect not can_lower([hold], [cover]) and not can_lower([hold], [deck])
+  expect not can_lower([cover, hold], []) and not can_lower([deck, cover], [hold])
+}
+
 test "a crane can follow the return list, which is the one that the ticket's rules give" (
   seed: u64,
 ) {

@@ -1,10 +1,11 @@
-// Works out what has to be lifted at a port, and whether there's a clear way to put it back.
+// Works out what has to be lifted at a port.
 part safety
 
 import ./bays { Bays }
+import ./clearance { Clearance, intrudes }
 import ./containers { are_halves, is_joined_aft, is_joined_fore, toward_bow, toward_stern }
 import ./plan { Address, Bay, Plan, Row, lies_across }
-import ./ship { Area, Piece, Ship, blocks }
+import ./ship { Piece, Ship, blocks }
 
 // Returns the lifts for the port at position `call` of the voyage, in order, as indexes into the
 // ship's pieces.
@@ -204,7 +205,7 @@ fn with_blockers(vessel: Ship, call: Int, wanted: [Bool]) -> List<Bool> {
     result[index] == (wanted[index] or is_in_the_way(vessel.pieces, result, index, call))
   }
 
-  var moves = List.filled(vessel.pieces.size, false), clearance = Clearance {}
+  var moves = List.filled(vessel.pieces.size, false), clearance = Clearance()
   for index, piece in reverse vessel.pieces {
     // A decision stands, since by the ship's order a piece blocks none of those still to be
     // decided.
@@ -238,81 +239,4 @@ spec fn is_in_the_way(pieces: [Piece], moves: [Bool], index: Int, call: Int) -> 
 
 spec fn blocks_a_move(piece: Piece, pieces: [Piece], moves: [Bool]) -> Bool {
   any index, other in pieces { moves.get(index) == true and blocks(piece, other) }
-}
-
-// Whether a crane can lower these pieces, in this order, onto a ship that has `aboard` on it.
-pub fn can_lower(pieces: [Piece], aboard: [Piece]) -> Bool {
-  claim result == every step, piece in pieces {
-    (every other in aboard { not blocks(other, piece) })
-      and every earlier in 0..step { not blocks(pieces[earlier], piece) }
-  }
-
-  var clearance = Clearance {}
-  for step, piece in reverse pieces {
-    invariant every other: Piece {
-      intrudes(clearance, other) == any later in step..pieces.size { blocks(other, pieces[later]) }
-    }
-
-    invariant every later in step..pieces.size {
-      every earlier in step..later { not blocks(pieces[earlier], pieces[later]) }
-    }
-
-    if clearance.is_blocked_by(piece) { return false }
-    clearance.keep_clear_above(piece)
-  }
-
-  not aboard.any(piece => clearance.is_blocked_by(piece))
-}
-
-// For each bay and column, the height above which everything has to be cleared. No piece is as high
-// as 100, so that asks for nothing.
-type Clearance { heights: [[u8; 100]; 100] = [[100; 100]; 100] }
-
-spec fn intrudes(clearance: Clearance, piece: Piece) -> Bool {
-  area = piece.area()
-  any bay in area.first_bay..=area.last_bay {
-    any column in area.left..=area.right { clearance.heights[bay][column] < piece.height() }
-  }
-}
-
-fn Clearance.is_blocked_by(self, piece: Piece) -> Bool {
-  claim result == intrudes(self, piece)
-
-  area = piece.area()
-  for bay in area.first_bay..=area.last_bay {
-    for column in area.left..=area.right {
-      if @heights[bay][column] < piece.height() { return true }
-    }
-  }
-
-  false
-}
-
-fn Clearance.keep_clear_above(edit self, piece: Piece) {
-  claim every other: Piece {
-    intrudes(self, other) == (intrudes(old self, other) or blocks(other, piece))
-  } by {
-    // Where two areas overlap, they share this corner.
-    spec bay = max(other.area().first_bay, piece.area().first_bay)
-    spec column = max(other.area().left, piece.area().left)
-    prove if blocks(other, piece) { @heights[bay][column] < other.height() }
-  }
-
-  @lower(piece.area(), u8(piece.height()))
-}
-
-fn Clearance.lower(edit self, area: Area, height: u8) {
-  claim every bay in 0..100 {
-    every column in 0..100 {
-      before = (old self).heights[bay][column]
-      is_inside = area.first_bay <= bay <= area.last_bay and area.left <= column <= area.right
-      @heights[bay][column] == if is_inside { min(before, height) } else { before }
-    }
-  }
-
-  for bay in area.first_bay..area.last_bay + 1 {
-    for column in area.left..area.right + 1 {
-      @heights[bay][column] = min(@heights[bay][column], height)
-    }
-  }
 }

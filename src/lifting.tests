@@ -72,15 +72,6 @@ test "an unmatched half is given the room of a long box" {
   expect lists(["010082 1 aft A", "990082 2 fore A"])[0] == "010082 990082"
 }
 
-test "nothing can be lowered under a box or a closed cover" {
-  [deck, cover, hold] = Ship(sketch([
-    "cover 01-03 00-00", "010002 1 long B", "030082 2 short B",
-  ])).pieces else panic("there are three pieces")
-  expect can_lower([hold, cover, deck], []) and can_lower([deck], [cover, hold])
-  expect not can_lower([hold], [cover]) and not can_lower([hold], [deck])
-  expect not can_lower([cover, hold], []) and not can_lower([deck, cover], [hold])
-}
-
 test "a crane gets the lifts in its bays, and leaves the others" {
   expect shares(
     ["cover 01-03 00-00", "010002 1 short A", "030082 2 short B", "050082 3 short A"],
