@@ -1,5 +1,5 @@
-// The claims in lifting.stet speak of pieces, by helpers that the code uses too. These say what the
-// lists mean for the plan's own slots and covers, and use none of those helpers.
+// The claims in lifting.stet and shares.stet speak of pieces, by helpers that the code uses too.
+// These say what the lists mean for the plan's own slots and covers, and use none of those helpers.
 part of lifting
 
 // The position in the voyage of the port where the box in this slot leaves the ship.
