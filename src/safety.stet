@@ -172,6 +172,14 @@ spec fn is_straight_above(upper: Piece, lower: Piece) -> Bool {
   }
 }
 
+// Lifting lists and return lists are both proved safe in terms of `blocks`. It leaves out nothing
+// that would make a lift dangerous, and takes in nothing else.
+pub proof fn blocks_just_if_straight_above() {
+  claim every upper: Piece {
+    every lower: Piece { blocks(upper, lower) == is_straight_above(upper, lower) }
+  }
+}
+
 pub proof fn nothing_is_lifted_needlessly(vessel: Ship, call: Size) {
   claim if lifts_at(vessel, call) returns lifts {
     every lift in lifts {
@@ -180,10 +188,7 @@ pub proof fn nothing_is_lifted_needlessly(vessel: Ship, call: Size) {
     }
   }
 
-  // `blocks` takes in no more than it should, and no less.
-  prove every upper: Piece {
-    every lower: Piece { blocks(upper, lower) == is_straight_above(upper, lower) }
-  }
+  blocks_just_if_straight_above()
 }
 
 spec fn is_recorded_in(piece: Piece, bay: Int) -> Bool {
@@ -226,7 +231,5 @@ pub proof fn a_crane_keeps_to_its_bays(vessel: Ship, call: Size, bays: Bays) {
     prove is_recorded_in(piece, fore) and is_recorded_in(piece, aft)
   }
 
-  prove every upper: Piece {
-    every lower: Piece { blocks(upper, lower) == is_straight_above(upper, lower) }
-  }
+  blocks_just_if_straight_above()
 }

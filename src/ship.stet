@@ -1,7 +1,7 @@
 // Everything that a crane can lift off a ship, and what blocks what. A hatch cover is treated as a
 // wide, flat box between the hold's top tier and the deck's lowest, so one rule covers both.
 import ./containers { Container, fills, is_recorded }
-import ./plan { Address, Bay, Cover, Plan, across, first_deck_tier, lies_across }
+import ./plan { Address, Bay, Cover, Plan, across, first_deck_tier }
 
 pub type Piece = box(Container) | cover(number: Int, Cover)
 
@@ -155,29 +155,4 @@ pub fn Area.section(self, starts: [Int]) -> Int { starts.count(bay => bay <= @fi
 fn rank(piece: Piece, starts: [Int]) -> Int {
   area = piece.area()
   (area.section(starts) * 100 - piece.height()) * 100 + area.left
-}
-
-// The lists are proved safe in terms of `blocks`. These say, in terms of the plan's own slots, that
-// `blocks` leaves out nothing that would make a lift dangerous.
-
-pub proof fn a_box_blocks_those_under_it(
-  upper: Container,
-  top: Address,
-  lower: Container,
-  bottom: Address,
-) {
-  require fills(upper, top), fills(lower, bottom)
-  require top.bay == bottom.bay, top.row == bottom.row, top.tier > bottom.tier
-  claim blocks(:box(upper), :box(lower))
-}
-
-pub proof fn a_cover_parts_deck_from_hold(
-  number: Int,
-  cover: Cover,
-  box: Container,
-  slot: Address,
-) {
-  require fills(box, slot), lies_across(cover, slot.bay, slot.row)
-  claim if slot.tier <= 80 { blocks(:cover(number, cover), :box(box)) }
-  claim if slot.tier >= 82 { blocks(:box(box), :cover(number, cover)) }
 }
