@@ -21,10 +21,7 @@ pub fn Container.last_bay(self) -> Bay {
 pub fn Container.last_slot(self) -> Address { Address { ..@address, bay: @last_bay() } }
 
 // As planners do, this names a long container by the even bay between its two slots.
-pub fn Container.place(self) -> Text {
-  bay = (@address.bay + @last_bay()) / 2
-  "{bay.zero_pad(2)}{@address.row.zero_pad(2)}{@address.tier.zero_pad(2)}"
-}
+pub fn Container.place(self) -> Text { @address.text_in_bay((@address.bay + @last_bay()) / 2) }
 
 pub fn Container.describe(self, voyage: Voyage) -> Text {
   "{@place()} {@number} {@shape.label} for {voyage[@call]}"

@@ -1,7 +1,7 @@
 // Works out where the boxes that were lifted aside go back. The plan has to have no problems, so
 // each stack is a pile of short boxes, or two equal piles with long boxes on top.
 import ./containers { Container }
-import ./plan { Address, Cover, Tier, across, first_deck_tier, first_hold_tier, max_ports }
+import ./plan { Address, Cover, Tier, across, max_ports }
 import ./stacks
 
 // `box` is as it arrived.
@@ -47,20 +47,14 @@ const no_call = max_ports
 // Each pile is known by its lowest slot.
 type Piles { by_foot: Map<Address, Pile> = Map() }
 
-fn is_on_deck(slot: Address) -> Bool { slot.tier >= first_deck_tier }
-
-fn foot(slot: Address) -> Address {
-  Address { ..slot, tier: if is_on_deck(slot) { first_deck_tier } else { first_hold_tier } }
-}
-
 fn Piles.at(self, slot: Address) -> Pile {
-  @by_foot.get(foot(slot)) else Pile { next_tier: foot(slot).tier }
+  @by_foot.get(slot.foot()) else Pile { next_tier: slot.foot().tier }
 }
 
 fn Piles.add(edit self, box: Container) {
   for slot in [box.address, box.last_slot()] {
     pile = @at(slot)
-    @by_foot[foot(slot)] = Pile {
+    @by_foot[slot.foot()] = Pile {
       next_tier: max(pile.next_tier, slot.tier + 2),
       first_call: min(pile.first_call, box.call),
     }
@@ -70,7 +64,7 @@ fn Piles.add(edit self, box: Container) {
 fn Piles.first_call_under(self, cover: Cover) -> Int {
   var first_call = no_call
   for slot, pile in @by_foot {
-    if not is_on_deck(slot) and cover.spans(slot.bay, slot.row) {
+    if not slot.is_on_deck() and cover.spans(slot.bay, slot.row) {
       first_call = min(first_call, pile.first_call)
     }
   }
@@ -105,7 +99,7 @@ data Opening { next: Address, top_tier: Tier, first_call: Int }
 fn find_openings(arrived: [Container], covers: [Cover], piles: Piles) -> List<Opening> {
   var tops = Map<Address, Container>()
   for box in arrived.filter(box => box.shape == :long) {
-    edit top = tops.get_or_insert(foot(box.address), box)
+    edit top = tops.get_or_insert(box.address.foot(), box)
     if box.address.tier > top.address.tier { top = box }
   }
 
@@ -117,7 +111,7 @@ fn find_openings(arrived: [Container], covers: [Cover], piles: Piles) -> List<Op
 
     var first_call = min(fore.first_call, aft.first_call)
     for index, cover in covers {
-      if is_on_deck(top.address) and stacks.box_meets(top, cover) {
+      if top.address.is_on_deck() and stacks.box_meets(top, cover) {
         first_call = min(first_call, under_covers[index])
       }
     }

@@ -18,11 +18,24 @@ pub data Address { bay: Bay, row: Row, tier: Tier }
 Address is Ordered
 
 pub Address is Shown {
-  fn text(self) -> Text { "{@bay.zero_pad(2)}{@row.zero_pad(2)}{@tier.zero_pad(2)}" }
+  fn text(self) -> Text { @text_in_bay(@bay) }
+}
+
+// The address with another bay, which may be the even one between two slots.
+pub fn Address.text_in_bay(self, bay: Int) -> Text {
+  "{bay.zero_pad(2)}{@row.zero_pad(2)}{@tier.zero_pad(2)}"
 }
 
 pub fn Address.at(bay: Int, row: Int, tier: Int) -> Address? {
   Address { bay: try Bay.of(bay), row: try Row.of(row), tier: try Tier.of(tier) }
+}
+
+pub fn Address.is_on_deck(self) -> Bool { @tier >= first_deck_tier }
+
+// The lowest slot of this one's stack. A deck stack stands on the deck or on a cover, so the hold
+// under it is another stack.
+pub fn Address.foot(self) -> Address {
+  Address { ..self, tier: if @is_on_deck() { first_deck_tier } else { first_hold_tier } }
 }
 
 // A slot holds a whole short container, or the fore or aft half of a long one.

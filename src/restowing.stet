@@ -1,7 +1,7 @@
 // Works out which long boxes can't go back level after they've been lifted aside.
 import ./containers { Container, is_joined_fore, toward_bow, toward_stern }
 import ./lifting { port_of }
-import ./plan { Address, Plan, first_deck_tier, first_hold_tier }
+import ./plan { Address, Plan }
 import ./problems { has_no_slot_faults }
 import ./ship { Piece, Ship }
 
@@ -33,10 +33,8 @@ fn Staying.has(self, slot: Address) -> Bool { @slots[slot.bay / 2][slot.row][slo
 
 fn Staying.add(edit self, slot: Address) { @slots[slot.bay / 2][slot.row][slot.tier / 2] = true }
 
-// A deck stack stands on the deck or on a cover, so the hold doesn't count for it.
 fn Staying.count_under(self, slot: Address) -> Int {
-  floor = if slot.tier >= first_deck_tier { first_deck_tier } else { first_hold_tier }
-  @slots[slot.bay / 2][slot.row][floor / 2..slot.tier / 2].count(stays => stays)
+  @slots[slot.bay / 2][slot.row][slot.foot().tier / 2..slot.tier / 2].count(stays => stays)
 }
 
 pub fn Staying.needs_new_slot(self, piece: Piece) -> Bool {

@@ -1,7 +1,7 @@
 // Groups whole containers into stacks, and shows them with their hatch covers.
 import ./containers { Container, fills }
 import ./listing
-import ./plan { Address, Bay, Cover, Plan, Row, across, first_deck_tier, lies_across }
+import ./plan { Address, Bay, Cover, Plan, Row, across, lies_across }
 
 // The boxes of one row, on deck or in the hold, that share bays. A long box ties the two bays that
 // it's in into one stack. The boxes are listed from the top down.
@@ -21,8 +21,6 @@ type Stack { is_on_deck: Bool, row: Row, first_bay: Bay, last_bay: Bay, boxes: L
       any box in @boxes { box.shape == :long and box.address.bay == bay }
     }
   }
-
-fn is_on_deck(box: Container) -> Bool { box.address.tier >= first_deck_tier }
 
 spec fn times_listed(stacks: [Stack], box: Container) -> Int {
   stacks.sum(stack => stack.boxes.count_of(box))
@@ -56,7 +54,7 @@ fn group(boxes: [Container]) -> List<Stack> {
 fn position(is_deck: Bool, row: Row, bay: Bay) -> Int { (Int(is_deck) * 100 + row) * 100 + bay }
 
 fn position_of(box: Container) -> Int {
-  position(is_on_deck(box), box.address.row, box.address.bay)
+  position(box.address.is_on_deck(), box.address.row, box.address.bay)
 }
 
 // Takes the boxes in order of position, so that each can only belong to the latest stack.
@@ -99,7 +97,7 @@ fn gather(boxes: [Container]) -> List<Stack> {
 
 fn Stack.new(box: Container) -> Stack {
   Stack {
-    is_on_deck: is_on_deck(box),
+    is_on_deck: box.address.is_on_deck(),
     row: box.address.row,
     first_bay: box.address.bay,
     last_bay: box.last_bay(),
@@ -121,7 +119,7 @@ fn Stack.sort_from_top(edit self) {
 }
 
 fn Stack.shares_a_bay(self, box: Container) -> Bool {
-  @is_on_deck == is_on_deck(box)
+  @is_on_deck == box.address.is_on_deck()
     and @row == box.address.row
     and @first_bay <= box.address.bay <= @last_bay
 }
@@ -168,8 +166,8 @@ pub fn show(loaded: Plan) -> Text {
   text.add(" in {loaded.slots.size.with_noun("slot", "slots")}")
   text.add(" and {stacks.size.with_noun("stack", "stacks")}\n")
   for index, cover in loaded.covers {
-    above = boxes.count(box => is_on_deck(box) and box_meets(box, cover))
-    below = boxes.count(box => not is_on_deck(box) and box_meets(box, cover))
+    above = boxes.count(box => box.address.is_on_deck() and box_meets(box, cover))
+    below = boxes.count(box => not box.address.is_on_deck() and box_meets(box, cover))
     text.add("Cover {index + 1}, {listing.cover_extent(cover)}: ")
     text.add("{above.with_noun("box", "boxes")} on it, {below.with_commas()} under it\n")
   }
