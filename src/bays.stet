@@ -1,20 +1,20 @@
 // The run of bays that one crane works, and which lifts are its own.
-import ./listing
 import ./plan { Bay }
+import ./ranges
 import ./ship { Piece }
 
 // Both ends are included.
 pub data Bays { first: Bay, last: Bay } where first <= last
 
 pub Bays is Shown {
-  fn text(self) -> Text { listing.range(@first, @last) }
+  fn text(self) -> Text { ranges.show(@first, @last) }
 }
 
 pub Bays is FromText {
   misfit = "must be two odd bays in order, of two digits each, as in 05-07"
 
   fn read(text: Str) -> Bays? {
-    (from, to) = try listing.parse_range(text)
+    (from, to) = try ranges.parse(text)
     (first, last) = (try Bay.of(from), try Bay.of(to))
     if first <= last { Bays { first, last } } else { none }
   }

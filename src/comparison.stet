@@ -1,5 +1,4 @@
 // Finds where two readings of a plan differ.
-import ./listing
 import ./plan { Address, Plan }
 
 // Returns a line for each difference, and none if the plans are the same.
@@ -30,7 +29,8 @@ fn line(subject: Str, first: Str, second: Str) -> Text {
 }
 
 fn cover_text(loaded: Plan, index: Int) -> Text {
-  listing.cover_extent(loaded.covers.get(index) else return "nothing")
+  cover = loaded.covers.get(index) else return "nothing"
+  cover.extent()
 }
 
 fn slot_text(loaded: Plan, address: Address) -> Text {

@@ -1,3 +1,4 @@
+import ./listing
 import ./model { Model, crowded }
 import ./samples { AnyPlan, small_plan }
 

@@ -1,5 +1,5 @@
 // Rebuilds whole containers from slots, by joining the halves of the long ones.
-import ./plan { Address, Bay, Cargo, ContainerNumber, Voyage }
+import ./plan { Address, Bay, Cargo, ContainerNumber, Cover, Voyage, lies_across }
 
 // A lone half is one whose other half isn't in the slot where it should be.
 pub table Shape | label: Str {
@@ -25,6 +25,14 @@ pub fn Container.place(self) -> Text { @address.text_in_bay((@address.bay + @las
 
 pub fn Container.describe(self, voyage: Voyage) -> Text {
   "{@place()} {@number} {@shape.label} for {voyage[@call]}"
+}
+
+// Whether the cover lies across either of its slots.
+pub fn Container.meets(self, cover: Cover) -> Bool {
+  claim result == any slot: Address { fills(self, slot) and lies_across(cover, slot.bay, slot.row) }
+
+  prove fills(self, @address) and fills(self, @last_slot())
+  cover.spans(@address.bay, @address.row) or cover.spans(@last_bay(), @address.row)
 }
 
 // Whether the plan records this container in that slot.

@@ -1,5 +1,6 @@
 // A plan as text, with a line for each filled slot. `parse` reads what `show` writes.
 import ./plan { Address, Cargo, ContainerNumber, Cover, Part, Plan, PortName, ShipName, Voyage }
+import ./ranges
 
 pub table Mistake | message: Str {
   bad_ship        | "expected `ship` and a name of up to 24 ASCII characters"
@@ -78,16 +79,9 @@ fn parse_voyage(line: Line) -> Voyage {
 
 fn parse_cover(words: [Str]) -> Cover? {
   [_, bays, rows] = words else return none
-  (first, last) = try parse_range(bays)
-  (left, right) = try parse_range(rows)
+  (first, last) = try ranges.parse(bays)
+  (left, right) = try ranges.parse(rows)
   Cover.spanning(first, last, left, right)
-}
-
-// Reads what `range` writes. Each number needs both digits, or one that's cut short would pass.
-pub fn parse_range(word: Str) -> (Int, Int)? {
-  (from, some(to)) = word.cut('-') else return none
-  if from.size != 2 or to.size != 2 { return none }
-  (try from.parse_digits(10), try to.parse_digits(10))
 }
 
 fn parse_slot(words: [Str], voyage: Voyage) -> (Address, Cargo) {
@@ -108,16 +102,10 @@ fn parse_address(word: Str) -> Address? {
 pub fn show(loaded: Plan) -> Text {
   var text = "ship {loaded.ship}\nvoyage {loaded.voyage.join(" ")}\n"
   for cover in loaded.covers {
-    bays = range(cover.first_bay, cover.last_bay)
-    text.add("cover {bays} {range(cover.left_row, cover.right_row)}\n")
+    bays = ranges.show(cover.first_bay, cover.last_bay)
+    text.add("cover {bays} {ranges.show(cover.left_row, cover.right_row)}\n")
   }
 
   for address, cargo in loaded.slots { text.add("{address} {loaded.describe(cargo)}\n") }
   text
 }
-
-pub fn cover_extent(cover: Cover) -> Text {
-  "bays {range(cover.first_bay, cover.last_bay)} rows {range(cover.left_row, cover.right_row)}"
-}
-
-pub fn range(from: Int, to: Int) -> Text { "{from.zero_pad(2)}-{to.zero_pad(2)}" }

@@ -2,7 +2,6 @@
 // each stack is a pile of short boxes, or two equal piles with long boxes on top.
 import ./containers { Container }
 import ./plan { Address, Cover, Tier, across, max_ports }
-import ./stacks
 
 // `box` is as it arrived.
 pub data Move { box: Container, to: Address } where box.shape != :long or to.bay <= 97
@@ -111,7 +110,7 @@ fn find_openings(arrived: [Container], covers: [Cover], piles: Piles) -> List<Op
 
     var first_call = min(fore.first_call, aft.first_call)
     for index, cover in covers {
-      if top.address.is_on_deck() and stacks.box_meets(top, cover) {
+      if top.address.is_on_deck() and top.meets(cover) {
         first_call = min(first_call, under_covers[index])
       }
     }

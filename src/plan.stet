@@ -1,5 +1,6 @@
 // What a plan file records: the ship's voyage, its hatch covers and what's in each short slot.
 // The limits are those of the file's layout, in legacy/bayfile.h.
+import ./ranges
 
 // Short slots have odd bay numbers, counted from the bow.
 pub type Bay = Int where 1 <= it <= 99 and it % 2 == 1
@@ -58,6 +59,10 @@ pub fn Cover.spanning(first: Int, last: Int, left: Int, right: Int) -> Cover? {
   right_row = try Row.of(right)
   if first_bay > last_bay or across(left_row) > across(right_row) { return none }
   Cover { first_bay, last_bay, left_row, right_row }
+}
+
+pub fn Cover.extent(self) -> Text {
+  "bays {ranges.show(@first_bay, @last_bay)} rows {ranges.show(@left_row, @right_row)}"
 }
 
 // From left to right, the rows are 98, 96 … 02, 00, 01, 03 … 99. Claims use this and not `across`,

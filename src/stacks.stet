@@ -1,7 +1,7 @@
 // Groups whole containers into stacks, and shows them with their hatch covers.
-import ./containers { Container, fills }
-import ./listing
-import ./plan { Address, Bay, Cover, Plan, Row, across, lies_across }
+import ./containers { Container }
+import ./plan { Bay, Cover, Plan, Row, across, lies_across }
+import ./ranges
 
 // The boxes of one row, on deck or in the hold, that share bays. A long box ties the two bays that
 // it's in into one stack. The boxes are listed from the top down.
@@ -130,18 +130,11 @@ fn Stack.meets(self, cover: Cover) -> Bool {
   cover.spans(max(@first_bay, cover.first_bay), @row) and cover.first_bay <= @last_bay
 }
 
-pub fn box_meets(box: Container, cover: Cover) -> Bool {
-  claim result == any slot: Address { fills(box, slot) and lies_across(cover, slot.bay, slot.row) }
-
-  prove fills(box, box.address) and fills(box, Address { ..box.address, bay: box.last_bay() })
-  cover.spans(box.address.bay, box.address.row) or cover.spans(box.last_bay(), box.address.row)
-}
-
 fn Stack.heading(self, covers: [Cover]) -> Text {
   bays = if @first_bay == @last_bay {
     "bay {@first_bay.zero_pad(2)}"
   } else {
-    "bays {listing.range(@first_bay, @last_bay)}"
+    "bays {ranges.show(@first_bay, @last_bay)}"
   }
 
   var numbers = List<Text>()
@@ -166,9 +159,9 @@ pub fn show(loaded: Plan) -> Text {
   text.add(" in {loaded.slots.size.with_noun("slot", "slots")}")
   text.add(" and {stacks.size.with_noun("stack", "stacks")}\n")
   for index, cover in loaded.covers {
-    above = boxes.count(box => box.address.is_on_deck() and box_meets(box, cover))
-    below = boxes.count(box => not box.address.is_on_deck() and box_meets(box, cover))
-    text.add("Cover {index + 1}, {listing.cover_extent(cover)}: ")
+    above = boxes.count(box => box.address.is_on_deck() and box.meets(cover))
+    below = boxes.count(box => not box.address.is_on_deck() and box.meets(cover))
+    text.add("Cover {index + 1}, {cover.extent()}: ")
     text.add("{above.with_noun("box", "boxes")} on it, {below.with_commas()} under it\n")
   }
 

@@ -2,7 +2,6 @@
 import ./bays { Bays }
 import ./departure { Step }
 import ./lifting
-import ./listing
 import ./plan { Voyage }
 import ./restowing { Staying }
 import ./ship { Piece, Ship }
@@ -122,7 +121,7 @@ fn describe_step(step: Step, voyage: Voyage) -> Text {
 fn describe(piece: Piece, voyage: Voyage) -> Text {
   match piece {
     :box(box) => box.describe(voyage)
-    :cover(number, cover) => "cover {number}, {listing.cover_extent(cover)}"
+    :cover(number, cover) => "cover {number}, {cover.extent()}"
   }
 }
 
