@@ -22,31 +22,41 @@ data Line { number: Int, text: Str }
 
 fn Line.error(self, mistake: Mistake) -> BadLine { BadLine { number: @number, mistake } }
 
-// A comment is skipped unless it has text after a CR, which an editor may show as the next line.
-fn is_skipped(line: Str) -> Bool {
-  (before_cr, after_cr) = line.trim().cut('\r')
-  line.is_blank() or (before_cr.starts_with("#") and (after_cr else "").is_blank())
+fn Line.words(self) -> List<Str> { @text.words().list() }
+
+// Gives out a listing's lines one at a time, so that a bad comment is met only after the lines
+// before it have been parsed. That way the first bad line is the one named.
+type Lines { all: [Str], passed: Size = 0 }
+
+// Skips blank lines and comments. It refuses a comment that has text after a CR, which an editor
+// may show as a line of its own.
+fn Lines.next(edit self) -> Line? {
+  while @all.get(@passed) is some(raw) {
+    @passed += 1
+    line = Line { number: @passed, text: raw.trim() }
+    if line.text.starts_with("#") {
+      if has_text_after_cr(line.text) { fail line.error(:hidden_text) }
+    } else if not line.text.is_blank() {
+      return line
+    }
+  }
+
+  none
 }
 
-// A comment that wasn't skipped is refused here, so that the first bad line is the one named.
-fn Line.words(self) -> List<Str> {
-  if @text.starts_with("#") { fail @error(:hidden_text) }
-  @text.words().list()
+fn has_text_after_cr(comment: Str) -> Bool {
+  (_, some(rest)) = comment.cut('\r') else return false
+  not rest.is_blank()
 }
 
 pub fn parse(text: Str) -> Plan {
-  all_lines = text.trim_prefix("\u{feff}").lines()
-  var lines = List<Line>()
-  for index, line in all_lines {
-    if is_skipped(line) { continue }
-    lines.push(Line { number: index + 1, text: line.trim() })
-  }
-
-  end = Line { number: all_lines.size + 1, text: "" }
-  ship = parse_ship(lines.get(0) else end)
-  voyage = parse_voyage(lines.get(1) else end)
+  all = text.trim_prefix("\u{feff}").lines()
+  var lines = Lines { all }
+  end = Line { number: all.size + 1, text: "" }
+  ship = parse_ship(lines.next() else end)
+  voyage = parse_voyage(lines.next() else end)
   var covers = List<Cover>(), slots = Map<Address, Cargo>()
-  for line in lines[2..] {
+  while lines.next() is some(line) {
     words = line.words()
     if words.first() == "cover" {
       if covers.size == plan.max_covers { fail line.error(:many_covers) }
