@@ -1,6 +1,7 @@
 import ./listing
-import ./model { Model, crowded }
+import ./model { Model }
 import ./samples { AnyPlan, small_plan }
+import ./stowages { crowded }
 
 // The differences between the sample and its listing after an edit.
 fn after_replacing(before: Str, after: Str) -> List<Text> {

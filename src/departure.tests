@@ -1,6 +1,7 @@
-import ./model { Model, patchy, sound }
+import ./model { Model }
 import ./quay { Quay }
 import ./samples { sketch }
+import ./stowages { sound_and_patchy, sound_and_tall }
 import ./work_list
 
 fn order(lines: [Str]) -> List<Text> {
@@ -46,7 +47,7 @@ test "nothing can be lowered under a box or a closed cover" {
 test "a crane can follow the return list, which is the one that the ticket's rules give" (
   seed: u64,
 ) {
-  modeled = Model(if each(true, false) { patchy(seed) } else { sound(seed) })
+  modeled = Model(if each(true, false) { sound_and_patchy(seed) } else { sound_and_tall(seed) })
   loaded = modeled.plan()
   expect problems.find(loaded).is_empty()
   after_lifts = Quay(modeled, work_list.show(Ship(loaded), loaded.voyage, 0))

@@ -1,137 +1,14 @@
 // A model of small, crowded ships, and of a crane that follows their printed lists. It knows only
 // which cells each box and cover takes up, and uses none of the program's geometry.
-import random
 import ./plan { Plan }
 import ./samples { sketch }
+import ./stowages { Load, Panel, Region, Stowage }
 
 // A cell is a bay from 0 to 49, which are 01 to 99, and a position in `rows`.
 pub data Cell { bay: Int, row: Int }
 
 pub const rows: List<Text> = ["02", "00", "01", "03"]
 pub const ports: List<Text> = ["A", "B", "C"]
-
-// All of a model ship is in five bays, which begin here.
-pub table Region | first_bay: Int {
-  bow            | 0
-  amidships      | 23
-  stern          | 45
-}
-
-pub type Offset = Int where 0 <= it <= 4
-pub type Lane = Int where 0 <= it <= 3
-pub type Call = Int where 0 <= it <= 2
-pub type Gap = Int where 0 <= it <= 39
-
-pub table Kind | label: Str {
-  short        | "short"
-  long         | "long"
-  fore         | "unmatched fore half"
-  aft          | "unmatched aft half"
-}
-
-// A long box's aft half names `aft_call`. `gap` is the number of empty slots under the box.
-pub data Load {
-  bay: Offset,
-  row: Lane,
-  is_on_deck: Bool,
-  kind: Kind,
-  gap: Gap,
-  call: Call,
-  aft_call: Call,
-}
-
-pub data Panel { bay: Offset, other_bay: Offset, row: Lane, other_row: Lane }
-
-pub data Stowage { region: Region, panels: List<Panel>, loads: List<Load> }
-  where panels.size <= 12 and loads.size <= 150
-
-// Generated lists are mostly short, so this makes fuller ships, with one box in four out of order.
-pub fn crowded(seed: u64) -> Stowage {
-  var rng = random.new(seed)
-  panels = List.filled_by(rng.below(13), _ => {
-    (bay, row) = (rng.below(5), rng.below(4))
-    Panel { bay, other_bay: min(bay + rng.below(3), 4), row, other_row: rng.below(4) }
-  })
-
-  loads = List.filled_by(rng.below(151), _ => {
-    (is_odd, call) = (rng.below(4) == 0, rng.below(3))
-    Load {
-      bay: rng.below(5),
-      row: rng.below(4),
-      is_on_deck: rng.below(2) == 0,
-      kind: Kind.all[rng.below(if is_odd { 4 } else { 2 })],
-      gap: if is_odd { [0, 1, 2, 39][rng.below(4)] } else { 0 },
-      call,
-      aft_call: if is_odd { rng.below(3) } else { call },
-    }
-  })
-
-  Stowage { region: Region.all[rng.below(3)], panels, loads }
-}
-
-// Few crowded ships are free of problems, but these all are. Each stack has up to three tiers of
-// short boxes, and up to three long boxes on those.
-pub fn sound(seed: u64) -> Stowage {
-  var rng = random.new(seed), loads = List<Load>()
-  for row in 0..4 {
-    for is_on_deck in [false, true] {
-      first = rng.below(2)
-      for fore in [first, first + 2] {
-        shorts = List.filled_by(2 * rng.below(4), index => (fore + index % 2, Kind.short))
-        for (bay, kind) in shorts + List.filled(rng.below(4), (fore, Kind.long)) {
-          call = rng.below(3)
-          loads.push(Load { bay, row, is_on_deck, kind, gap: 0, call, aft_call: call })
-        }
-      }
-    }
-  }
-
-  panel = Panel { bay: 0, other_bay: 4, row: 0, other_row: 3 }
-  Stowage { region: Region.all[rng.below(3)], panels: [panel], loads }
-}
-
-// A sound ship with up to six covers that leave parts of it bare, and with some stacks empty.
-pub fn patchy(seed: u64) -> Stowage {
-  var rng = random.new(seed), panels = List<Panel>(), loads = List<Load>()
-  for _ in 0..6 {
-    (bay, row) = (rng.below(5), rng.below(4))
-    (other_bay, other_row) = (min(bay + rng.below(4), 4), min(row + rng.below(4), 3))
-    if panels.all(panel => {
-      panel.other_bay < bay
-        or other_bay < panel.bay
-        or panel.other_row < row
-        or other_row < panel.row
-    }) {
-      panels.push(Panel { bay, other_bay, row, other_row })
-    }
-  }
-
-  for row in 0..4 {
-    var open_holds = List<Int>()
-    for is_on_deck in [false, true] {
-      ends = [[(0, 1), (2, 3), (4, 4)], [(0, 1), (2, 2), (3, 4)], [(0, 0), (1, 2), (3, 4)]]
-      for (fore, aft) in ends[rng.below(3)] {
-        if rng.below(5) == 0 or open_holds.has(fore) or open_holds.has(aft) { continue }
-        shorts = List.filled_by(2 * rng.below(3), index => ([fore, aft][index % 2], Kind.short))
-        longs = List.filled(if fore == aft { 0 } else { rng.below(4) }, (fore, Kind.long))
-        for (bay, kind) in shorts + longs {
-          call = rng.below(3)
-          loads.push(Load { bay, row, is_on_deck, kind, gap: 0, call, aft_call: call })
-        }
-
-        for bay in fore..=aft {
-          if not panels.any(panel => {
-            panel.bay <= bay <= panel.other_bay and panel.row <= row <= panel.other_row
-          }) {
-            open_holds.push(bay)
-          }
-        }
-      }
-    }
-  }
-
-  Stowage { region: Region.all[rng.below(3)], panels, loads }
-}
 
 // A box, or a cover, which has no `call`. `name` is the text by which the program names it. `room`
 // is its cells, and for an unmatched half, that of the missing one too.

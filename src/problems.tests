@@ -1,5 +1,6 @@
-import ./model { Model, crowded }
+import ./model { Model }
 import ./samples { sketch }
+import ./stowages { crowded }
 
 fn found(lines: [Str]) -> List<Text> {
   find(sketch(lines)).map(problem => match problem {

@@ -1,7 +1,8 @@
 import glue
 import ./legacy { Legacy }
-import ./model { Model, crowded }
+import ./model { Model }
 import ./samples { AnyPlan, small_file, small_plan }
+import ./stowages { crowded }
 
 test "a file is read as the layout says" { expect read(small_file()) == small_plan() }
 

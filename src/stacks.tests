@@ -1,5 +1,6 @@
-import ./model { Cell, Model, Stowage, Thing, bay_text, crowded }
+import ./model { Cell, Model, Thing, bay_text }
 import ./samples { sketch }
+import ./stowages { Stowage, crowded }
 
 // Each stack's heading, with the addresses of its boxes.
 fn grouped(lines: [Str]) -> List<Text> {

@@ -1,6 +1,7 @@
 import ./crane { Crane, expect_common_lifts_are_marked, expect_cranes_share_the_work }
-import ./model { Model, Stowage, crowded, patchy, sound }
+import ./model { Model }
 import ./problems
+import ./stowages { Call, Stowage, crowded, sound_and_patchy, sound_and_tall }
 
 fn expect_crane_can_follow(stowage: Stowage) {
   modeled = Model(stowage)
@@ -20,7 +21,7 @@ test "a crane can follow the lists of a crowded ship" (seed: u64) {
 }
 
 test "on a sound ship, a box that's lifted aside is marked just if it would tilt" (seed: u64) {
-  modeled = Model(sound(seed))
+  modeled = Model(sound_and_tall(seed))
   loaded = modeled.plan()
   expect problems.find(loaded).is_empty()
   vessel = Ship(loaded)
@@ -35,7 +36,7 @@ fn list_for(worker: Crane, vessel: Ship, voyage: Voyage, call: Size) -> Text {
 
 // Tries every run of the model ship's five bays, every two runs that are apart, and every place
 // where two cranes could meet.
-fn expect_cranes_get_their_shares(stowage: Stowage, call: model.Call) {
+fn expect_cranes_get_their_shares(stowage: Stowage, call: Call) {
   modeled = Model(stowage)
   loaded = modeled.plan()
   vessel = Ship(loaded)
@@ -63,17 +64,14 @@ fn expect_cranes_get_their_shares(stowage: Stowage, call: model.Call) {
   }
 }
 
-test "each crane gets its share of a list, and can follow it alone" (
-  stowage: Stowage,
-  call: model.Call,
-) {
+test "each crane gets its share of a list, and can follow it alone" (stowage: Stowage, call: Call) {
   expect_cranes_get_their_shares(stowage, call)
 }
 
-test "each crane gets its share on a crowded ship" (seed: u64, call: model.Call) {
+test "each crane gets its share on a crowded ship" (seed: u64, call: Call) {
   expect_cranes_get_their_shares(crowded(seed), call)
 }
 
-test "each crane gets its share on a sound ship" (seed: u64, call: model.Call) {
-  expect_cranes_get_their_shares(patchy(seed), call)
+test "each crane gets its share on a sound ship" (seed: u64, call: Call) {
+  expect_cranes_get_their_shares(sound_and_patchy(seed), call)
 }

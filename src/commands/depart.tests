@@ -1,8 +1,9 @@
 // What `depart` prints and saves. saving.tests has the rules for `--out`.
 import server/scenarios { CommandResult, read_file_bytes, run_command }
 import ../listing
-import ../model { Model, patchy }
+import ../model { Model }
 import ../quay { Quay }
+import ../stowages { sound_and_patchy }
 import ./tool { flawed_listing, flaws_in, pack_sound, petrel, refusal, try_to_pack, with_tool }
 
 test "depart prints the return list of the first port" with scenarios {
@@ -189,7 +190,7 @@ test "a box with no slot is reported, and the job is finished without it" with s
 }
 
 test "a crane can follow what depart prints, and ends with the plan that it saves" with scenarios {
-  modeled = Model(patchy(u64(each(0..12))))
+  modeled = Model(sound_and_patchy(u64(each(0..12))))
   with_tool(() => {
     pack_sound("p", listing.show(modeled.plan()))
     after_lifts = Quay(modeled, run_command("lifts p.bay --port A").stdout)

@@ -2,7 +2,8 @@
 import server/scenarios { CommandResult, run_command }
 import ../crane { Crane }
 import ../listing
-import ../model { Model, crowded }
+import ../model { Model }
+import ../stowages { crowded }
 import ./tool { pack_sound, petrel, refusal, straddling_listing, try_to_pack, with_tool }
 
 const petrel_lifts = """

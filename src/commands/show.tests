@@ -1,8 +1,9 @@
 import server/scenarios { CommandResult, run_command }
 import ../listing
-import ../model { Model, crowded }
+import ../model { Model }
 import ../problems
 import ../stacks
+import ../stowages { crowded }
 import ./tool { pack_sound, straddling_listing, try_to_pack, with_tool }
 
 test "stacks shows whole containers and their covers" with scenarios {
