@@ -1,18 +1,22 @@
-// A model of one crane among several. It works from a port's printed list, and like the model ship,
-// uses none of the program's geometry.
-import ./model { Model, Thing, bay_text, mark, ports, warnings }
+// Model cranes, which work from the printed lifting lists. Like the model ship, they use none of
+// the program's geometry. A crane on the whole ship comes first, and then one crane among several.
+import ./model { Cell, Model, Thing, bay_text, ports }
 
-// Its bays are numbered as a Cell's are.
-pub data Crane { first: Int, last: Int }
+// What each port's heading has after its counts.
+const warnings: List<Text> = [
+  "",
+  " (provisional until the ship leaves A)",
+  " (provisional until the ship leaves B)",
+]
 
-pub fn Crane.bays(self) -> Text { "{bay_text(@first)}-{bay_text(@last)}" }
-
+const mark = ", needs a new slot"
 const shared_mark = ", shared"
 
 // `words` is all of a line after its number, but for the mark of a shared lift.
-data Lift { thing: Thing, words: Text }
+pub data Lift { thing: Thing, words: Text }
 
-fn read_lifts(ship: Model, list: Str) -> List<Lift> {
+// Matches each line of a lifting list to the box or cover that it names.
+pub fn read_lifts(ship: Model, list: Str) -> List<Lift> {
   list.lines()[1..].map(line => {
     (_, some(words)) = line.trim_suffix(shared_mark).cut_text(". ") else panic("no number: {line}")
     thing = ship.things.first_where(each => words.trim_suffix(mark).ends_with(each.name))
@@ -20,6 +24,89 @@ fn read_lifts(ship: Model, list: Str) -> List<Lift> {
     Lift { thing, words }
   })
 }
+
+pub fn Lift.is_marked(self) -> Bool { @words.ends_with(mark) }
+
+pub fn Lift.take_from(self, edit aboard: List<Thing>) -> Thing {
+  aboard.remove(aboard.find(@thing) else panic("not on board: {@words}"))
+}
+
+fn Thing.is_due_after(self, call: Int) -> Bool { @call is some(due) and due > call }
+
+// Whether it's a whole long box that stays, with more that stays under one end than the other.
+fn would_be_uneven(ship: Model, thing: Thing, call: Int) -> Bool {
+  [fore, aft] = thing.cells else return false
+  under = ship.things.filter(other => {
+    other.is_due_after(call)
+      and other.level < thing.level
+      and other.is_on_deck() == thing.is_on_deck()
+  })
+
+  thing.is_due_after(call)
+    and under.count(other => other.cells.has(fore)) != under.count(other => other.cells.has(aft))
+}
+
+// Sails the voyage. The crane has to be able to follow each list, deliver all the cargo and lift
+// nothing needlessly, and each line has to be numbered, worded, marked and counted rightly.
+pub fn expect_crane_can_follow(ship: Model, lists: [Text]) {
+  expect lists.size == ports.size
+  var aboard = ship.things
+  for call, list in lists {
+    var lifted = List<Thing>()
+    lines = list.lines()
+    for step, lift in read_lifts(ship, list) {
+      line = lines[step + 1]
+      thing = lift.take_from(edit aboard)
+      expect not aboard.any(other => other.is_over(thing))
+      action = if thing.call is none {
+        "open      "
+      } else if thing.call == call {
+        "discharge "
+      } else {
+        "lift aside"
+      }
+
+      ending = if would_be_uneven(ship, thing, call) { mark } else { "" }
+      expect line.trim_start() == "{step + 1}. {action} {thing.name}{ending}"
+      expect line.find('.') == "{lines.size - 1}".size + 2
+      lifted.push(thing)
+    }
+
+    aside = lifted.filter(thing => thing.call != call)
+    expect not aboard.any(thing => thing.call == call)
+    expect aside.all(thing => lifted.any(other => thing.is_over(other)))
+    expect lifted.map(thing => (ship.section(thing), -thing.level)).is_sorted()
+
+    due = (lifted.size - aside.size).with_noun("box", "boxes")
+    covers = aside.count(thing => thing.call is none)
+    expect lines[0]
+      == "{ports[call]}: {due} to discharge, {aside.size - covers} to lift aside, {covers.with_noun("cover", "covers")} to open{warnings[call]}"
+    aboard.append(aside)
+  }
+
+  expect aboard.all(thing => thing.call is none)
+}
+
+// Stows the boxes that stay after a port again, from the bottom up, and leaves out any that would
+// tilt. Of the boxes in the port's list, just those have to be marked. The ship has to be sound.
+pub fn expect_tilting_boxes_are_marked(ship: Model, call: Int, list: Str) {
+  lifts = read_lifts(ship, list)
+  var heights = Map<(Cell, Bool), Int>()
+  for box in ship.things.filter(thing => thing.is_due_after(call)).sorted_by(thing => thing.level) {
+    piles = box.cells.map(cell => (cell, box.is_on_deck()))
+    ends = piles.map(pile => heights.get(pile) else 0)
+    is_level = ends.min() == ends.max()
+    expect lifts.all(lift => lift.thing != box or lift.is_marked() == not is_level)
+    if is_level {
+      for pile in piles { heights.increment(pile) }
+    }
+  }
+}
+
+// One crane among several. Its bays are numbered as a Cell's are.
+pub data Crane { first: Int, last: Int }
+
+pub fn Crane.bays(self) -> Text { "{bay_text(@first)}-{bay_text(@last)}" }
 
 fn Crane.reaches_part_of(self, thing: Thing) -> Bool {
   thing.cells.any(cell => @first <= cell.bay <= @last)
@@ -65,8 +152,8 @@ pub fn Crane.expected_list(self, ship: Model, call: Int, whole: Str) -> Text {
 pub fn Crane.expect_it_can_work_alone(self, ship: Model, call: Int, list: Str) {
   var aboard = ship.things.filter(thing => not (thing.call is some(due) and due < call))
   for lift in read_lifts(ship, list) {
-    _ = aboard.remove(aboard.find(lift.thing) else panic("not on board: {lift.words}"))
-    expect not aboard.any(other => other.is_over(lift.thing))
+    thing = lift.take_from(edit aboard)
+    expect not aboard.any(other => other.is_over(thing))
   }
 
   expect not aboard.any(thing => thing.call == call and @reaches_part_of(thing))

@@ -1,5 +1,6 @@
-// A model of small, crowded ships, and of a crane that follows their printed lists. It knows only
-// which cells each box and cover takes up, and uses none of the program's geometry.
+// A model of a small ship, built from one of the descriptions in stowages.tests. It knows only
+// which cells each box and cover takes up, and uses none of the program's geometry. crane.tests
+// follows lifting lists on it, and quay.tests follows return lists.
 import ./plan { Plan }
 import ./samples { sketch }
 import ./stowages { Load, Panel, Region, Stowage }
@@ -21,8 +22,6 @@ pub fn Thing.is_over(self, other: Thing) -> Bool {
 pub fn Thing.shares_a_cell(self, cells: [Cell]) -> Bool { @cells.any(cell => cells.has(cell)) }
 
 pub fn Thing.is_on_deck(self) -> Bool { @level >= 82 }
-
-fn Thing.is_due_after(self, call: Int) -> Bool { @call is some(due) and due > call }
 
 pub fn bay_text(bay: Int) -> Text { (2 * bay + 1).zero_pad(2) }
 
@@ -94,83 +93,4 @@ pub fn Model.section(self, thing: Thing) -> Int {
   }
 
   bay
-}
-
-// What each port's heading has after its counts.
-pub const warnings: List<Text> = [
-  "",
-  " (provisional until the ship leaves A)",
-  " (provisional until the ship leaves B)",
-]
-
-pub const mark = ", needs a new slot"
-
-// Whether it's a whole long box that stays, with more that stays under one end than the other.
-fn Model.is_marked(self, thing: Thing, call: Int) -> Bool {
-  [fore, aft] = thing.cells else return false
-  under = @things.filter(other => {
-    other.is_due_after(call)
-      and other.level < thing.level
-      and other.is_on_deck() == thing.is_on_deck()
-  })
-
-  thing.is_due_after(call)
-    and under.count(other => other.cells.has(fore)) != under.count(other => other.cells.has(aft))
-}
-
-// Sails the voyage. The crane has to be able to follow each list, deliver all the cargo and lift
-// nothing needlessly, and each line has to be numbered, worded, marked and counted rightly.
-pub fn Model.expect_crane_can_follow(self, lists: [Text]) {
-  expect lists.size == ports.size
-  var aboard = @things
-  for call, list in lists {
-    var lifted = List<Thing>()
-    lines = list.lines()
-    for step, line in lines[1..] {
-      found = aboard.find_where(thing => line.trim_suffix(mark).ends_with(thing.name))
-        else panic("not on board: {line}")
-      thing = aboard.remove(found)
-      expect not aboard.any(other => other.is_over(thing))
-      action = if thing.call is none {
-        "open      "
-      } else if thing.call == call {
-        "discharge "
-      } else {
-        "lift aside"
-      }
-
-      ending = if @is_marked(thing, call) { mark } else { "" }
-      expect line.trim_start() == "{step + 1}. {action} {thing.name}{ending}"
-      expect line.find('.') == "{lines.size - 1}".size + 2
-      lifted.push(thing)
-    }
-
-    aside = lifted.filter(thing => thing.call != call)
-    expect not aboard.any(thing => thing.call == call)
-    expect aside.all(thing => lifted.any(other => thing.is_over(other)))
-    expect lifted.map(thing => (@section(thing), -thing.level)).is_sorted()
-
-    due = (lifted.size - aside.size).with_noun("box", "boxes")
-    covers = aside.count(thing => thing.call is none)
-    expect lines[0]
-      == "{ports[call]}: {due} to discharge, {aside.size - covers} to lift aside, {covers.with_noun("cover", "covers")} to open{warnings[call]}"
-    aboard.append(aside)
-  }
-
-  expect aboard.all(thing => thing.call is none)
-}
-
-// Stows the boxes that stay after a port again, from the bottom up, and leaves out any that would
-// tilt. Of the boxes in the port's list, just those have to be marked. The ship has to be sound.
-pub fn Model.expect_tilting_boxes_are_marked(self, call: Int, list: Str) {
-  var heights = Map<(Cell, Bool), Int>()
-  for box in @things.filter(thing => thing.is_due_after(call)).sorted_by(thing => thing.level) {
-    piles = box.cells.map(cell => (cell, box.is_on_deck()))
-    ends = piles.map(pile => heights.get(pile) else 0)
-    is_level = ends.min() == ends.max()
-    if list.contains(box.name) { expect list.contains(box.name + mark) == not is_level }
-    if is_level {
-      for pile in piles { heights.increment(pile) }
-    }
-  }
 }

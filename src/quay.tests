@@ -1,7 +1,8 @@
 // A model of a sound ship once its first lifting list is done, and of putting things back on it. It
 // follows the ticket's words, slowly, and uses none of the program's geometry.
+import ./crane { read_lifts }
 import ./listing
-import ./model { Cell, Model, Thing, bay_text, mark, rows }
+import ./model { Cell, Model, Thing, bay_text, rows }
 import ./plan { Plan }
 import ./problems
 
@@ -10,11 +11,10 @@ pub type Quay { arrival: Model, aboard: List<Thing>, aside: List<Thing>, marked:
 
 pub fn Quay.new(arrival: Model, lifting_list: Str) -> Quay {
   var quay = Quay { arrival, aboard: arrival.things, aside: [], marked: [] }
-  for line in lifting_list.lines()[1..] {
-    found = quay.aboard.find_where(thing => line.contains(thing.name)) else panic("not on board")
-    thing = quay.aboard.remove(found)
-    if line.ends_with(mark) { quay.marked.push(thing) }
-    if not line.contains("discharge") { quay.aside.push(thing) }
+  for lift in read_lifts(arrival, lifting_list) {
+    thing = lift.take_from(edit quay.aboard)
+    if lift.is_marked() { quay.marked.push(thing) }
+    if not lift.words.starts_with("discharge") { quay.aside.push(thing) }
   }
 
   quay

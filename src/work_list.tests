@@ -1,23 +1,24 @@
-import ./crane { Crane, expect_common_lifts_are_marked, expect_cranes_share_the_work }
+import ./crane { Crane, expect_common_lifts_are_marked, expect_crane_can_follow }
+import ./crane { expect_cranes_share_the_work, expect_tilting_boxes_are_marked }
 import ./model { Model }
 import ./problems
 import ./stowages { Call, Stowage, crowded, sound_and_patchy, sound_and_tall }
 
-fn expect_crane_can_follow(stowage: Stowage) {
+fn expect_lists_can_be_followed(stowage: Stowage) {
   modeled = Model(stowage)
   loaded = modeled.plan()
   vessel = Ship(loaded)
-  modeled.expect_crane_can_follow(List.filled_by(3, call => show(vessel, loaded.voyage, call)))
+  expect_crane_can_follow(modeled, List.filled_by(3, call => show(vessel, loaded.voyage, call)))
 }
 
 test "a crane can follow each list, delivers all the cargo, and lifts nothing needlessly" (
   stowage: Stowage,
 ) {
-  expect_crane_can_follow(stowage)
+  expect_lists_can_be_followed(stowage)
 }
 
 test "a crane can follow the lists of a crowded ship" (seed: u64) {
-  expect_crane_can_follow(crowded(seed))
+  expect_lists_can_be_followed(crowded(seed))
 }
 
 test "on a sound ship, a box that's lifted aside is marked just if it would tilt" (seed: u64) {
@@ -26,7 +27,7 @@ test "on a sound ship, a box that's lifted aside is marked just if it would tilt
   expect problems.find(loaded).is_empty()
   vessel = Ship(loaded)
   for call in 0..3 {
-    modeled.expect_tilting_boxes_are_marked(call, show(vessel, loaded.voyage, call))
+    expect_tilting_boxes_are_marked(modeled, call, show(vessel, loaded.voyage, call))
   }
 }
 

@@ -1,6 +1,6 @@
 // The tests of a port's whole list come first, and then those of a crane's share.
 import server/scenarios { CommandResult, run_command }
-import ../crane { Crane }
+import ../crane { Crane, expect_crane_can_follow }
 import ../listing
 import ../model { Model }
 import ../stowages { crowded }
@@ -222,7 +222,7 @@ test "a crane can follow what the command prints for a packed plan" with scenari
   with_tool(() => {
     packed = try_to_pack("model", listing.show(modeled.plan()))
     lists = model.ports.map(name => run_command("lifts model.bay --port {name}").stdout)
-    modeled.expect_crane_can_follow(lists)
+    expect_crane_can_follow(modeled, lists)
     whole = run_command("lifts model.bay")
     expect whole.stdout == lists.join("\n") and whole.exit_code == packed.exit_code
   })
