@@ -44,7 +44,7 @@ test "nothing can be lowered under a box or a closed cover" {
   expect not can_lower([cover, hold], []) and not can_lower([deck, cover], [hold])
 }
 
-test "a crane can follow the return list, which is the one that the ticket's rules give" (
+test "a crane can follow the return list, which is the one that the model quay works out" (
   seed: u64,
 ) {
   modeled = Model(if each(true, false) { sound_and_patchy(seed) } else { sound_and_tall(seed) })

@@ -1,5 +1,5 @@
 // A model of a sound ship once its first lifting list is done, and of putting things back on it. It
-// follows the ticket's words, slowly, and uses none of the program's geometry.
+// follows the rules in NOTES.md and README.md, slowly, and uses none of the program's geometry.
 import ./crane { read_lifts }
 import ./listing
 import ./model { Cell, Model, Thing, bay_text, rows }

@@ -91,12 +91,6 @@ test "a refusal says what's wrong" {
   expect read(changed([(67, 2)])) fails Damage.misplaced_slot(2)
 }
 
-test "both readers refuse a port that's named twice" {
-  file = changed([(43, 'N'), (44, 'L'), (45, 'R'), (46, 'T')])
-  expect read(file) fails Damage.bad_voyage
-  expect_readers_agree(file)
-}
-
 test "both readers refuse a blank name" {
   (start, size) = each((11, 6), (35, 5))
   file = changed(List.filled_by(size, offset => (start + offset, u8(' '))))

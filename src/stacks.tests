@@ -70,7 +70,7 @@ fn piles_of(boxes: [Thing]) -> List<List<Thing>> {
   for box in boxes {
     var pile: List<Thing> = [box], others = List<List<Thing>>()
     for other in piles {
-      if (other[0].level > 81) == (box.level > 81) and box.shares_a_cell(cells_of(other)) {
+      if other[0].is_on_deck() == box.is_on_deck() and box.shares_a_cell(cells_of(other)) {
         pile.append(other)
       } else {
         others.push(other)
@@ -81,7 +81,7 @@ fn piles_of(boxes: [Thing]) -> List<List<Thing>> {
     piles.push(pile.sorted_by(each => (-each.level, each.cells[0].bay)))
   }
 
-  piles.sorted_by(pile => (bays_of(pile)[0], pile[0].level < 81, pile[0].cells[0].row))
+  piles.sorted_by(pile => (bays_of(pile)[0], not pile[0].is_on_deck(), pile[0].cells[0].row))
 }
 
 fn bays_of(pile: [Thing]) -> List<Int> { cells_of(pile).map(cell => cell.bay).sorted() }
@@ -94,11 +94,10 @@ fn pile_text(pile: [Thing], covers: [Thing]) -> Text {
     if cover.shares_a_cell(cells_of(pile)) { numbers.push("{index + 1}") }
   }
 
-  var text = if pile[0].level > 81 { "Deck stack, " } else { "Hold stack, " }
+  (level, side) = if pile[0].is_on_deck() { ("Deck", "on") } else { ("Hold", "under") }
+  var text = "{level} stack, "
   text.add(if first == last { "bay {first}" } else { "bays {first}-{last}" })
-  text.add(
-    " row {model.rows[pile[0].cells[0].row]}, {if pile[0].level > 81 { "on" } else { "under" }} "
-  )
+  text.add(" row {model.rows[pile[0].cells[0].row]}, {side} ")
   text.add(["no cover", "cover ", "covers "][min(numbers.size, 2)] + numbers.join(", ") + "\n")
   text + pile.map(box => "  {box.name}\n").join("")
 }
@@ -113,7 +112,7 @@ fn expect_shown_as_modeled(stowage: Stowage) {
   text.add(" and {piles.size.with_noun("stack", "stacks")}\n")
   for cover in covers {
     touching = boxes.filter(box => box.shares_a_cell(cover.cells))
-    above = touching.count(box => box.level > 81)
+    above = touching.count(box => box.is_on_deck())
     text.add("Cover{cover.name.trim_prefix("cover")}: {above.with_noun("box", "boxes")} on it, ")
     text.add("{touching.size - above} under it\n")
   }
