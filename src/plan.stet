@@ -22,9 +22,12 @@ pub Address is Shown {
   fn text(self) -> Text { @text_in_bay(@bay) }
 }
 
-// The address with another bay, which may be the even one between two slots.
-pub fn Address.text_in_bay(self, bay: Int) -> Text {
-  "{bay.zero_pad(2)}{@row.zero_pad(2)}{@tier.zero_pad(2)}"
+// A slot's bay, or the even one between two slots.
+pub type NamedBay = Int where 1 <= it <= 99
+
+// The address as text, with that bay in place of its own.
+pub fn Address.text_in_bay(self, bay: NamedBay) -> Text {
+  (bay * 10_000 + @row * 100 + @tier).zero_pad(6)
 }
 
 pub fn Address.at(bay: Int, row: Int, tier: Int) -> Address? {
